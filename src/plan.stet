@@ -1,0 +1,129 @@
+// The features that are on offer, and the tasks that each depends on.
+import ./money { Amount, Money, max_amount }
+
+// A piece of work, with the names of the tasks that it builds on.
+pub data Task { name: Text, list_price: Amount, needs: List<Text> = [] }
+
+// Something that the client can order, with the names of the tasks that it depends on.
+pub data Feature { name: Text, needs: List<Text> }
+
+pub type PlanError =
+  | repeated_task(Text)
+  | repeated_feature(Text)
+  | unknown_task(Text)
+  | unknown_feature(Text)
+  | too_expensive
+
+pub PlanError is Shown {
+  fn text(self) -> Text {
+    match self {
+      :repeated_task(name) => "there are two tasks named \"{name}\""
+      :repeated_feature(name) => "there are two features named \"{name}\""
+      :unknown_task(name) => "there's no task named \"{name}\""
+      :unknown_feature(name) => "there's no feature named \"{name}\""
+      :too_expensive => "the list prices add up to more than {max_amount}"
+    }
+  }
+}
+
+// Tasks and features are numbered in the order that they were given.
+pub type Plan {
+  pub readonly tasks: List<Task>,
+  pub readonly features: List<Feature>,
+  task_numbers: Map<Text, Size>,
+  feature_numbers: Map<Text, Size>,
+  task_needs: List<List<Size>>,
+  feature_needs: List<List<Size>>,
+}
+  claim @task_needs.size == @tasks.size and @feature_needs.size == @features.size
+
+pub fn Plan.new(take tasks: List<Task>, take features: List<Feature>) -> Plan {
+  var task_numbers = Map<Text, Size>(), total: Money = 0
+  for number, task in tasks {
+    if task_numbers.has(task.name) { fail PlanError.repeated_task(task.name) }
+    task_numbers[task.name] = number
+    total += task.list_price
+    if total > max_amount { fail PlanError.too_expensive }
+  }
+
+  var feature_numbers = Map<Text, Size>()
+  for number, feature in features {
+    if feature_numbers.has(feature.name) { fail PlanError.repeated_feature(feature.name) }
+    feature_numbers[feature.name] = number
+  }
+
+  task_needs = tasks.map(task => numbers_of(task.needs, task_numbers))
+  feature_needs = features.map(feature => numbers_of(feature.needs, task_numbers))
+  Plan { tasks, features, task_numbers, feature_numbers, task_needs, feature_needs }
+}
+
+fn numbers_of(names: [Text], task_numbers: Map<Text, Size>) -> List<Size> {
+  names.map(name => task_numbers.get(name) else fail PlanError.unknown_task(name))
+}
+
+pub fn Plan.task_number(self, name: Str) -> Size {
+  @task_numbers.get(name) else fail PlanError.unknown_task(name)
+}
+
+pub fn Plan.feature_number(self, name: Str) -> Size {
+  @feature_numbers.get(name) else fail PlanError.unknown_feature(name)
+}
+
+// Whether the flagged tasks include all that the flagged features need, directly or not.
+pub spec fn Plan.covers(self, has_task: [Bool], has_feature: [Bool]) -> Bool {
+  has_task.size == @tasks.size
+    and are_met(@feature_needs, has_feature, has_task, [])
+    and are_met(@task_needs, has_task, has_task, [])
+}
+
+// Whether each task that a chosen item needs is flagged, or is waiting to be.
+spec fn are_met(needs: [List<Size>], is_chosen: [Bool], has_task: [Bool], pending: [Size]) -> Bool {
+  every i in 0..min(needs.size, is_chosen.size) {
+    if is_chosen[i] {
+      every task in needs[i] {
+        (task < has_task.size and has_task[task]) or pending.has(task)
+      }
+    }
+  }
+}
+
+// Whether the features can't be built without this task.
+pub spec fn Plan.is_essential(self, task: Int, has_feature: [Bool]) -> Bool {
+  every has_task: [Bool] {
+    if @covers(has_task, has_feature) { 0 <= task < has_task.size and has_task[task] }
+  }
+}
+
+// Given a flag for each feature, returns a flag for each task, which is set if a flagged feature
+// needs it, directly or through other tasks. Tasks that need each other come and go together.
+pub fn Plan.tasks_needed(self, has_feature: [Bool]) -> List<Bool> {
+  require has_feature.size == @features.size
+  claim @covers(result, has_feature)
+  claim every task in 0..result.size {
+    if result[task] { @is_essential(task, has_feature) }
+  }
+
+  var is_needed = List.filled(@tasks.size, false), pending = List<Size>()
+  for feature, needs in @feature_needs {
+    invariant are_met(@feature_needs[..feature], has_feature, is_needed, pending)
+    invariant every task in pending { @is_essential(task, has_feature) }
+
+    if has_feature[feature] { pending.extend(needs) }
+  }
+
+  while not pending.is_empty() {
+    invariant are_met(@feature_needs, has_feature, is_needed, pending)
+    invariant are_met(@task_needs, is_needed, is_needed, pending)
+    invariant every task in pending { @is_essential(task, has_feature) }
+    invariant every task in 0..is_needed.size {
+      if is_needed[task] { @is_essential(task, has_feature) }
+    }
+
+    task = pending.pop() else never
+    if is_needed[task] { continue }
+    is_needed[task] = true
+    pending.extend(@task_needs[task])
+  }
+
+  is_needed
+}
