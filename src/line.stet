@@ -1,0 +1,97 @@
+// What the client is charged for one task.
+import ./money { Amount, Money, Percent, fraction_of }
+
+pub type Standing =
+  | unordered  // No feature that was ordered has needed it.
+  | needed     // It's part of the project.
+  | reusable   // It's part of the project, though it was begun for features that have gone.
+  | canceled   // It was ordered, and nothing needs it now.
+
+// A task's agreed price is kept in two parts. Progress moves money from `unbuilt` to `built`, and
+// nothing moves it back, so a change of scope can only ever reprice work that isn't done.
+pub type Line {
+  pub readonly list_price: Amount,
+  pub readonly standing: Standing = :unordered,
+  pub readonly percent_done: Percent = 0,
+  pub readonly built: Amount = 0,
+  pub readonly unbuilt: Amount = 0,
+}
+  claim if @percent_done == 0 { @built == 0 }
+  claim if @percent_done == 100 { @unbuilt == 0 }
+  claim if @standing is :unordered { @percent_done == 0 and @unbuilt == 0 }
+
+pub fn Line.new(list_price: Amount) -> Line { Line { list_price } }
+
+// A task of the original bid, at its share of the fixed price.
+pub fn Line.in_bid(list_price: Amount, share: Amount) -> Line {
+  Line { list_price, standing: :needed, unbuilt: share }
+}
+
+pub fn Line.is_in_scope(self) -> Bool { @standing is :needed | :reusable }
+
+pub fn Line.is_wasted(self) -> Bool { @standing is :canceled and @percent_done > 0 }
+
+// The list price of the part that isn't built.
+pub fn Line.unbuilt_list_price(self) -> Money {
+  @list_price - fraction_of(@list_price, @percent_done, 100)
+}
+
+pub fn Line.cancellation_fee(self, fee_percent: Percent) -> Money {
+  fraction_of(@unbuilt, fee_percent, 100)
+}
+
+pub fn Line.charge_if_canceled(self, fee_percent: Percent) -> Money {
+  claim @built <= result <= @built + @unbuilt
+  claim result.units == @built.units + @unbuilt.units * fee_percent / 100
+
+  @built + @cancellation_fee(fee_percent)
+}
+
+// What this task adds to the project's price.
+pub fn Line.charge(self, fee_percent: Percent) -> Money {
+  claim @built <= result <= @built + @unbuilt
+  claim if @is_in_scope() { result == @built + @unbuilt }
+  claim if not @is_in_scope() { result == @charge_if_canceled(fee_percent) }
+
+  if @is_in_scope() { @built + @unbuilt } else { @charge_if_canceled(fee_percent) }
+}
+
+// The work that's been done since the last report earns its share of what was left to earn.
+pub fn Line.advance(edit self, percent_done: Percent) {
+  proved require @is_in_scope(), percent_done >= @percent_done
+  claim @percent_done == percent_done and @standing == old @standing
+  claim @built >= old @built and @built + @unbuilt == old @built + old @unbuilt
+
+  if percent_done == @percent_done { return }
+  earned = fraction_of(@unbuilt, percent_done - @percent_done, 100 - @percent_done)
+  @built += earned
+  @unbuilt -= earned
+  @percent_done = percent_done
+}
+
+pub fn Line.cancel(edit self) {
+  proved require @is_in_scope()
+
+  @standing = :canceled
+}
+
+// Notes that a feature that's being added has taken this task over from those that were dropped.
+pub fn Line.hand_over(edit self) {
+  proved require @is_in_scope()
+
+  @standing = if @percent_done > 0 { :reusable } else { :needed }
+}
+
+// What it costs to order the rest of this task with no discount. Canceled work never comes back
+// cheaper than it was, or the client could cut its price by dropping it and asking for it again.
+pub fn Line.quote(self) -> Money { max(@unbuilt_list_price(), @unbuilt) }
+
+// Brings the task into the project, with up to `discount` off the list price of what isn't built.
+pub fn Line.order(edit self, discount: Money) {
+  proved require not @is_in_scope(), discount >= 0
+  claim @is_in_scope() and @built == old @built and @percent_done == old @percent_done
+  claim old @unbuilt <= @unbuilt <= (old self).quote() <= @unbuilt + discount
+
+  @unbuilt = max(@unbuilt_list_price() - discount, @unbuilt)
+  @standing = if @percent_done > 0 { :reusable } else { :needed }
+}

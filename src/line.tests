@@ -1,0 +1,42 @@
+test "built work is charged in full, and the rest of a canceled task only pays the fee" {
+  var line = Line.in_bid(1000, 800)
+  line.advance(25)
+  expect (line.built, line.unbuilt) == (200, 600) and line.charge(10) == 800
+
+  line.cancel()
+  expect line.is_wasted() and line.charge(10) == 260
+  expect line.charge(0) == 200 and line.charge(100) == 800
+}
+
+test "a finished task has earned every cent, however its progress was reported" (
+  share: Amount,
+  reports: List<Percent>,
+) {
+  var line = Line.in_bid(share, share)
+  for percent in reports.sorted() {
+    line.advance(percent)
+    expect line.built <= fraction_of(share, percent, 100)
+  }
+
+  line.advance(100)
+  line.cancel()
+  expect line.charge(0) == share
+}
+
+test "a task that's ordered again is only repriced for what isn't built" {
+  var line = Line.in_bid(1000, 800)
+  line.advance(50)
+  line.cancel()
+  line.order(0)
+  expect (line.built, line.unbuilt, line.standing) == (400, 500, :reusable)
+}
+
+test "canceled work never comes back cheaper" {
+  var line = Line.in_bid(1000, each(800, 1200))
+  agreed = line.unbuilt
+  line.cancel()
+  line.order(500)
+  expect line.unbuilt == agreed and line.standing == :needed
+}
+
+test "a task that was never ordered costs nothing" { expect Line(1000).charge(100) == 0 }
