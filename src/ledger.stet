@@ -1,0 +1,114 @@
+// The charges for all of a project's tasks, and how a change of scope alters them.
+import ./line { Line }
+import ./money { Amount, Money, Percent, split }
+import ./plan { Task }
+
+pub data Terms {
+  // The share of a canceled task's unbuilt price that the client still pays.
+  cancellation_fee_percent: Percent,
+}
+
+// Explains how a change of scope moved the price. None of its figures is negative.
+pub data Repricing {
+  old_price: Money,
+  credit: Money = 0,            // The agreed price of unbuilt work that nothing needs now.
+  cancellation_fee: Money = 0,  // The fee on that work.
+  new_work: Money = 0,          // The undiscounted price of unbuilt work that's newly needed.
+  fee_waived: Money = 0,        // Earlier fees on work that's now ordered again.
+}
+
+pub fn Repricing.new_price(self) -> Money {
+  @old_price - @credit + @cancellation_fee + @new_work - @fee_waived
+}
+
+pub data NothingToPrice {}
+
+pub NothingToPrice is Shown {
+  fn text(self) -> Text { "the agreed features need no task that has a list price" }
+}
+
+// There's one line for each task of the plan, so no task can be charged twice.
+pub type Ledger { pub readonly terms: Terms, pub readonly lines: List<Line> }
+
+// Shares out the fixed price among the bid's tasks, in proportion to their list prices.
+pub fn Ledger.new(tasks: [Task], is_in_bid: [Bool], price: Amount, terms: Terms) -> Ledger {
+  require is_in_bid.size == tasks.size
+  claim if succeeds { result.price() == price and result.scope() == is_in_bid }
+
+  weights =
+    List.filled_by(tasks.size, i => if is_in_bid[i] { Money(tasks[i].list_price) } else { 0 })
+  if weights.sum() == 0 { fail NothingToPrice {} }
+  shares = split(price, weights)
+
+  var lines = List<Line>()
+  for i, task in tasks {
+    lines.push(
+      if is_in_bid[i] { Line.in_bid(task.list_price, shares[i]) } else { Line(task.list_price) }
+    )
+  }
+
+  Ledger { terms, lines }
+}
+
+// A flag for each task, which is set if it's part of the project.
+pub fn Ledger.scope(self) -> List<Bool> { @lines.map(line => line.is_in_scope()) }
+
+// What the project costs in all, if it's finished as it now stands.
+pub fn Ledger.price(self) -> Money {
+  @lines.sum(line => line.charge(@terms.cancellation_fee_percent))
+}
+
+// What the project costs in all, if the client stops now.
+pub fn Ledger.stop_price(self) -> Money {
+  claim @lines.sum(line => Money(line.built)) <= result <= @price()
+
+  @lines.sum(line => line.charge_if_canceled(@terms.cancellation_fee_percent))
+}
+
+pub fn Ledger.advance(edit self, task: Size, percent_done: Percent) {
+  proved require task < @lines.size
+  proved require @lines[task].is_in_scope(), percent_done >= @lines[task].percent_done
+  claim @price() == (old self).price() and @scope() == (old self).scope()
+
+  @lines[task].advance(percent_done)
+}
+
+// What a change of scope may do to one task. Built work stays as it was charged, and only work that
+// comes into the project gets a new price.
+pub spec fn is_fair_change(before: Line, after: Line) -> Bool {
+  is_ordered = after.is_in_scope() and not before.is_in_scope()
+  after.list_price == before.list_price
+    and after.percent_done == before.percent_done
+    and after.built == before.built
+    and before.unbuilt <= after.unbuilt <= if is_ordered { before.quote() } else { before.unbuilt }
+}
+
+// Changes the scope to the tasks that are flagged in `is_wanted`. `is_kept` flags those of them
+// that are needed by features that were there before the change.
+pub fn Ledger.rescope(edit self, is_kept: [Bool], is_wanted: [Bool]) -> Repricing {
+  require is_kept.size == @lines.size, is_wanted.size == @lines.size
+  claim @scope() == is_wanted and @terms == old @terms
+  claim every i, line in @lines { is_fair_change((old @lines)[i], line) }
+  claim result.old_price == (old self).price() and result.new_price() == @price()
+
+  fee_percent = @terms.cancellation_fee_percent
+  var repricing = Repricing { old_price: @price() }
+  for i in 0..@lines.size {
+    invariant repricing.new_price() == @lines.sum(line => line.charge(fee_percent))
+
+    edit line = @lines[i]
+    if line.is_in_scope() and not is_wanted[i] {
+      repricing.credit += line.unbuilt
+      repricing.cancellation_fee += line.cancellation_fee(fee_percent)
+      line.cancel()
+    } else if is_wanted[i] and not line.is_in_scope() {
+      repricing.fee_waived += line.cancellation_fee(fee_percent)
+      repricing.new_work += line.quote()
+      line.order(0)
+    } else if is_wanted[i] and not is_kept[i] {
+      line.hand_over()
+    }
+  }
+
+  repricing
+}

@@ -1,0 +1,45 @@
+const nothing = [false, false, false, false]
+const shop = [true, true, false, false]
+const booking = [true, false, true, false]
+
+// The bid is for the shop, whose list price is 5,000.
+fn shop_bid(price: Amount, terms: Terms = Terms { cancellation_fee_percent: 10 }) -> Ledger {
+  tasks = [
+    Task { name: "payments", list_price: 2000 },
+    Task { name: "catalog", list_price: 3000 },
+    Task { name: "calendar", list_price: 3000 },
+    Task { name: "blog", list_price: 1000 },
+  ]
+  Ledger(tasks, shop, price, terms)
+}
+
+test "the fixed price is shared out by list price, to the cent" {
+  expect shop_bid(4000).lines.map(line => line.unbuilt) == [1600, 2400, 0, 0]
+  expect shop_bid(0.04).lines.map(line => line.unbuilt) == [0.02, 0.02, 0, 0]
+  expect shop_bid(0).price() == 0
+}
+
+test "a bid needs a task with a list price" {
+  tasks = [Task { name: "free", list_price: 0 }, Task { name: "extra", list_price: 5 }]
+  expect Ledger(tasks, [true, false], 10, Terms {
+    cancellation_fee_percent: 0,
+  }) fails NothingToPrice {}
+}
+
+test "a swap keeps shared groundwork, and credits only what isn't built" {
+  var ledger = shop_bid(4000)
+  ledger.advance(0, 100)
+  ledger.advance(1, 25)
+  expect ledger.rescope(nothing, booking)
+    == Repricing { old_price: 4000, credit: 1800, cancellation_fee: 180, new_work: 3000 }
+  expect ledger.lines.map(line => line.standing) == [:reusable, :canceled, :needed, :unordered]
+  expect ledger.price() == 5380 and ledger.stop_price() == 2680
+}
+
+test "a fee is waived when the work is ordered again" {
+  var ledger = shop_bid(4000)
+  _ = ledger.rescope(nothing, nothing)
+  expect ledger.rescope(nothing, shop)
+    == Repricing { old_price: 400, new_work: 5000, fee_waived: 400 }
+  expect ledger.price() == 5000
+}
