@@ -1,4 +1,5 @@
 // The charges for all of a project's tasks, and how a change of scope alters them.
+import ./discount { DiscountScope, Discounted, carried_discount }
 import ./line { Line }
 import ./money { Amount, Money, Percent, split }
 import ./plan { Task }
@@ -6,6 +7,7 @@ import ./plan { Task }
 pub data Terms {
   // The share of a canceled task's unbuilt price that the client still pays.
   cancellation_fee_percent: Percent,
+  discount_covers: DiscountScope,
 }
 
 // Explains how a change of scope moved the price. None of its figures is negative.
@@ -14,11 +16,12 @@ pub data Repricing {
   credit: Money = 0,            // The agreed price of unbuilt work that nothing needs now.
   cancellation_fee: Money = 0,  // The fee on that work.
   new_work: Money = 0,          // The undiscounted price of unbuilt work that's newly needed.
+  discount: Money = 0,          // The part of the discount that carries over to that work.
   fee_waived: Money = 0,        // Earlier fees on work that's now ordered again.
 }
 
 pub fn Repricing.new_price(self) -> Money {
-  @old_price - @credit + @cancellation_fee + @new_work - @fee_waived
+  @old_price - @credit + @cancellation_fee + @new_work - @discount - @fee_waived
 }
 
 pub data NothingToPrice {}
@@ -28,7 +31,7 @@ pub NothingToPrice is Shown {
 }
 
 // There's one line for each task of the plan, so no task can be charged twice.
-pub type Ledger { pub readonly terms: Terms, pub readonly lines: List<Line> }
+pub type Ledger { pub readonly terms: Terms, pub readonly lines: List<Line>, bid: Discounted }
 
 // Shares out the fixed price among the bid's tasks, in proportion to their list prices.
 pub fn Ledger.new(tasks: [Task], is_in_bid: [Bool], price: Amount, terms: Terms) -> Ledger {
@@ -37,7 +40,8 @@ pub fn Ledger.new(tasks: [Task], is_in_bid: [Bool], price: Amount, terms: Terms)
 
   weights =
     List.filled_by(tasks.size, i => if is_in_bid[i] { Money(tasks[i].list_price) } else { 0 })
-  if weights.sum() == 0 { fail NothingToPrice {} }
+  list_price = weights.sum()
+  if list_price == 0 { fail NothingToPrice {} }
   shares = split(price, weights)
 
   var lines = List<Line>()
@@ -47,7 +51,7 @@ pub fn Ledger.new(tasks: [Task], is_in_bid: [Bool], price: Amount, terms: Terms)
     )
   }
 
-  Ledger { terms, lines }
+  Ledger { terms, lines, bid: Discounted { list_price, discount: max(list_price - price, 0) } }
 }
 
 // A flag for each task, which is set if it's part of the project.
@@ -73,6 +77,35 @@ pub fn Ledger.advance(edit self, task: Size, percent_done: Percent) {
   @lines[task].advance(percent_done)
 }
 
+// The unbuilt work that a change to this scope would cancel.
+fn Ledger.canceled_work(self, is_wanted: [Bool]) -> Discounted {
+  require is_wanted.size == @lines.size
+
+  var list_price: Money = 0, discount: Money = 0
+  for i, line in @lines {
+    if is_wanted[i] or not line.is_in_scope() { continue }
+    list_price += line.unbuilt_list_price()
+    discount += line.unbuilt_discount()
+  }
+
+  Discounted { list_price, discount }
+}
+
+// Each task's share of the discount that a change to this scope would carry over.
+fn Ledger.discount_shares(self, is_wanted: [Bool]) -> List<Money> {
+  require is_wanted.size == @lines.size
+  claim result.size == @lines.size and result.all(share => share >= 0)
+  claim if @terms.discount_covers is :bid_only { result.sum() == 0 }
+  claim if @terms.discount_covers is :swaps { result.sum() <= @canceled_work(is_wanted).discount }
+
+  weights = List.filled_by(@lines.size, i => {
+    if is_wanted[i] and not @lines[i].is_in_scope() { @lines[i].unbuilt_list_price() } else { 0 }
+  })
+
+  canceled = @canceled_work(is_wanted)
+  split(carried_discount(@terms.discount_covers, @bid, canceled, weights.sum()), weights)
+}
+
 // What a change of scope may do to one task. Built work stays as it was charged, and only work that
 // comes into the project gets a new price.
 pub spec fn is_fair_change(before: Line, after: Line) -> Bool {
@@ -90,11 +123,17 @@ pub fn Ledger.rescope(edit self, is_kept: [Bool], is_wanted: [Bool]) -> Repricin
   claim @scope() == is_wanted and @terms == old @terms
   claim every i, line in @lines { is_fair_change((old @lines)[i], line) }
   claim result.old_price == (old self).price() and result.new_price() == @price()
+  claim if @terms.discount_covers is :bid_only { result.discount == 0 }
+  claim if @terms.discount_covers is :swaps {
+    result.discount <= (old self).canceled_work(is_wanted).discount
+  }
 
   fee_percent = @terms.cancellation_fee_percent
+  discounts = @discount_shares(is_wanted)
   var repricing = Repricing { old_price: @price() }
   for i in 0..@lines.size {
     invariant repricing.new_price() == @lines.sum(line => line.charge(fee_percent))
+    invariant 0 <= repricing.discount <= discounts[..i].sum()
 
     edit line = @lines[i]
     if line.is_in_scope() and not is_wanted[i] {
@@ -103,8 +142,10 @@ pub fn Ledger.rescope(edit self, is_kept: [Bool], is_wanted: [Bool]) -> Repricin
       line.cancel()
     } else if is_wanted[i] and not line.is_in_scope() {
       repricing.fee_waived += line.cancellation_fee(fee_percent)
-      repricing.new_work += line.quote()
-      line.order(0)
+      quote = line.quote()
+      line.order(discounts[i])
+      repricing.new_work += quote
+      repricing.discount += quote - line.unbuilt
     } else if is_wanted[i] and not is_kept[i] {
       line.hand_over()
     }

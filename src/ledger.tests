@@ -3,14 +3,14 @@ const shop = [true, true, false, false]
 const booking = [true, false, true, false]
 
 // The bid is for the shop, whose list price is 5,000.
-fn shop_bid(price: Amount, terms: Terms = Terms { cancellation_fee_percent: 10 }) -> Ledger {
+fn shop_bid(price: Amount, discount_covers: DiscountScope = :bid_only) -> Ledger {
   tasks = [
     Task { name: "payments", list_price: 2000 },
     Task { name: "catalog", list_price: 3000 },
     Task { name: "calendar", list_price: 3000 },
     Task { name: "blog", list_price: 1000 },
   ]
-  Ledger(tasks, shop, price, terms)
+  Ledger(tasks, shop, price, Terms { cancellation_fee_percent: 10, discount_covers })
 }
 
 test "the fixed price is shared out by list price, to the cent" {
@@ -23,6 +23,7 @@ test "a bid needs a task with a list price" {
   tasks = [Task { name: "free", list_price: 0 }, Task { name: "extra", list_price: 5 }]
   expect Ledger(tasks, [true, false], 10, Terms {
     cancellation_fee_percent: 0,
+    discount_covers: :swaps,
   }) fails NothingToPrice {}
 }
 
@@ -42,4 +43,38 @@ test "a fee is waived when the work is ordered again" {
   expect ledger.rescope(nothing, shop)
     == Repricing { old_price: 400, new_work: 5000, fee_waived: 400 }
   expect ledger.price() == 5000
+}
+
+test "a swap carries the discount only as far as the agreement allows" {
+  (scope, discount) = each((DiscountScope.bid_only, 0), (:swaps, 450), (:all_work, 600))
+  var ledger = shop_bid(4000, scope)
+  ledger.advance(1, 25)
+  expect ledger.rescope(nothing, booking).discount == Money(discount)
+  expect ledger.lines[2].unbuilt == Money(3000 - discount)
+}
+
+test "unstarted work trades evenly for work with the same list price" (cents: u16) {
+  var ledger = shop_bid(Money.units(cents), each(:swaps, :all_work))
+  repricing = ledger.rescope(nothing, booking)
+  expect repricing.new_price() == repricing.old_price + repricing.cancellation_fee
+}
+
+test "a discount that was swapped away can't be had twice" {
+  var ledger = shop_bid(4000, :swaps)
+  expect ledger.rescope(nothing, booking).discount == 600
+  expect ledger.rescope(booking, [true, true, true, false]).discount == 0
+  expect ledger.price() == 7000
+}
+
+test "swapping back restores the price" {
+  var ledger = shop_bid(4000, :swaps)
+  _ = ledger.rescope(nothing, booking)
+  _ = ledger.rescope(nothing, shop)
+  expect ledger.price() == 4000 + 240  // The calendar's cancellation fee remains.
+}
+
+test "a bid above its list price has no discount, and its premium isn't carried" {
+  var ledger = shop_bid(6000, each(DiscountScope.all))
+  repricing = ledger.rescope(nothing, booking)
+  expect (repricing.credit, repricing.new_work, repricing.discount) == (3600, 3000, 0)
 }

@@ -36,6 +36,9 @@ pub fn Line.unbuilt_list_price(self) -> Money {
   @list_price - fraction_of(@list_price, @percent_done, 100)
 }
 
+// How far below that the client would pay for it.
+pub fn Line.unbuilt_discount(self) -> Money { max(@unbuilt_list_price() - @unbuilt, 0) }
+
 pub fn Line.cancellation_fee(self, fee_percent: Percent) -> Money {
   fraction_of(@unbuilt, fee_percent, 100)
 }

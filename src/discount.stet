@@ -1,0 +1,63 @@
+// How much of the bid's discount carries over to new work.
+import ./money { Money, fraction_of }
+
+// The work that the agreement lets the discount cover.
+pub type DiscountScope =
+  | bid_only  // New work is charged at its list price.
+  | swaps     // New work takes over the discount of the unbuilt work that the same change cancels.
+  | all_work  // New work is discounted at the bid's rate.
+
+// Some work's list price, and how much was taken off it.
+pub data Discounted { list_price: Money, discount: Money } where 0 <= discount <= list_price
+
+// The discount on other work at the same rate, which stops growing once it has all been used.
+fn Discounted.moved_to(self, list_price: Money) -> Money {
+  require list_price >= 0
+
+  if list_price >= @list_price { return @discount }
+  fraction_of(@discount, list_price.units, @list_price.units)
+}
+
+// The discount on any amount of other work at the same rate.
+fn Discounted.extended_to(self, list_price: Money) -> Money {
+  require list_price >= 0
+
+  if @discount == 0 { return 0 }
+  fraction_of(list_price, @discount.units, @list_price.units)
+}
+
+// Returns the discount on new work with this list price, which replaces the `canceled` work.
+pub fn carried_discount(
+  scope: DiscountScope,
+  bid: Discounted,
+  canceled: Discounted,
+  list_price: Money,
+) -> Money {
+  require list_price >= 0
+  claim 0 <= result <= list_price
+  claim if scope is :bid_only or (bid.discount == 0 and canceled.discount == 0) { result == 0 }
+  claim if scope is :swaps {
+    result <= canceled.discount
+      and result.units * canceled.list_price.units <= list_price.units * canceled.discount.units
+  }
+
+  claim if scope is not :bid_only and list_price >= canceled.list_price {
+    result >= canceled.discount
+  }
+
+  match scope {
+    :bid_only => 0
+    :swaps => canceled.moved_to(list_price)
+    // The bid's shares were rounded, so its rate alone could make an even trade cost a cent.
+    :all_work => max(bid.extended_to(list_price), canceled.moved_to(list_price))
+  }
+}
+
+test "new work gets the discount that the agreement allows" {
+  bid = Discounted { list_price: 10_000, discount: 2000 }
+  canceled = Discounted { list_price: 1000, discount: 200 }
+  expect carried_discount(:bid_only, bid, canceled, 3000) == 0
+  expect carried_discount(:swaps, bid, canceled, 3000) == 200
+  expect carried_discount(:swaps, bid, canceled, 250) == 50
+  expect carried_discount(:all_work, bid, canceled, 3000) == 600
+}
