@@ -1,0 +1,124 @@
+// What has been paid, and the milestones at which the rest falls due.
+import ./money { Amount, Money, max_amount, split }
+
+pub type Due = Money where it >= 0
+
+// A payment that's still to come. If it names a feature, it goes when that feature is dropped.
+pub data Milestone { name: Text, amount: Due, feature: Text? = none }
+
+pub type ScheduleError = wrong_total(Money) | too_much_paid | refund_not_due(Money)
+
+pub ScheduleError is Shown {
+  fn text(self) -> Text {
+    match self {
+      :wrong_total(price) => "the milestones don't add up to the price of {price}"
+      :too_much_paid => "the payments add up to more than {max_amount}"
+      :refund_not_due(due) => "the refund is more than the {due} that's due"
+    }
+  }
+}
+
+pub type Schedule {
+  pub readonly price: Due,
+  pub readonly paid: Amount = 0,
+  pub readonly refunded: Due = 0,
+  pub readonly milestones: List<Milestone>,
+}
+  claim @refunded <= @paid
+  claim total(@milestones) == max(@price - (@paid - @refunded), 0)
+
+pub spec fn total(milestones: [Milestone]) -> Money {
+  milestones.sum(milestone => Money(milestone.amount))
+}
+
+pub fn Schedule.new(price: Amount, take milestones: List<Milestone>) -> Schedule {
+  claim succeeds == (total(old milestones) == price)
+  claim if succeeds { result.price == price and result.paid == 0 }
+
+  var left: Money = price
+  for milestone in milestones {
+    if milestone.amount > left { fail ScheduleError.wrong_total(price) }
+    left -= milestone.amount
+  }
+
+  if left > 0 { fail ScheduleError.wrong_total(price) }
+  milestones.retain(milestone => milestone.amount > 0)
+  Schedule { price, milestones }
+}
+
+// What the client would have to pay to settle at this price. It's negative if they've paid more.
+pub fn Schedule.balance_at(self, price: Money) -> Money { price - (@paid - @refunded) }
+
+// What the developer has to give back, even if the project is finished as it now stands.
+pub fn Schedule.refund_due(self) -> Money {
+  claim @paid + total(@milestones) - @refunded - result == @price
+  claim 0 <= result <= @paid - @refunded
+  claim result == 0 or total(@milestones) == 0
+
+  max(-@balance_at(@price), 0)
+}
+
+// A payment settles the earliest milestones first. Whatever is left over is due back as a refund.
+pub fn Schedule.pay(edit self, amount: Amount) {
+  claim if fails { identical(self, old self) } else { @paid == old @paid + amount }
+  claim @price == old @price and @refunded == old @refunded
+
+  @paid = Amount.of(@paid + amount) else fail ScheduleError.too_much_paid
+  @milestones = unpaid_after(amount, @milestones)
+}
+
+fn unpaid_after(payment: Amount, milestones: [Milestone]) -> List<Milestone> {
+  claim total(result) == max(total(milestones) - payment, 0)
+
+  var left: Money = payment, unpaid = List<Milestone>()
+  for i, milestone in milestones {
+    invariant left == max(payment - total(milestones[..i]), 0)
+    invariant total(unpaid) == max(total(milestones[..i]) - payment, 0)
+
+    part = min(left, milestone.amount)
+    left -= part
+    if part < milestone.amount {
+      unpaid.push(Milestone { ..milestone, amount: milestone.amount - part })
+    }
+  }
+
+  unpaid
+}
+
+pub fn Schedule.refund(edit self, amount: Amount) {
+  claim fails == (amount > (old self).refund_due())
+  claim if fails { identical(self, old self) } else { @refunded == old @refunded + amount }
+  claim @price == old @price and @paid == old @paid
+
+  if amount > @refund_due() { fail ScheduleError.refund_not_due(@refund_due()) }
+  @refunded += amount
+}
+
+// Spreads what's owed at the new price over the milestones that remain, keeping their proportions.
+// If none remains, it's due in a new one.
+pub fn Schedule.reprice(edit self, price: Due, dropped_features: Set<Text>) {
+  claim @price == price and @paid == old @paid and @refunded == old @refunded
+
+  owed = max(@balance_at(price), 0)
+  remaining = @milestones.filter(milestone => {
+    not (milestone.feature is some(name) and dropped_features.has(name))
+  })
+
+  @milestones = spread(owed, remaining)
+  @price = price
+}
+
+fn spread(owed: Due, milestones: [Milestone]) -> List<Milestone> {
+  claim total(result) == owed
+
+  if owed == 0 { return [] }
+  weights = milestones.map(milestone => Money(milestone.amount))
+  if weights.sum() == 0 { return [Milestone { name: "Balance", amount: owed }] }
+
+  var resized = List<Milestone>()
+  for i, share in split(owed, weights) {
+    if share > 0 { resized.push(Milestone { ..milestones[i], amount: share }) }
+  }
+
+  resized
+}

@@ -1,0 +1,63 @@
+fn three_milestones() -> Schedule {
+  Schedule(1000, [
+    Milestone { name: "Deposit", amount: 400 },
+    Milestone { name: "Shop", amount: 200, feature: "shop" },
+    Milestone { name: "Launch", amount: 400 },
+  ])
+}
+
+fn Schedule.summary(self) -> Text {
+  @milestones.map(milestone => "{milestone.name} {milestone.amount}").join(", ")
+}
+
+test "the milestones have to add up to the price" {
+  amount: Due = each(0, 9.99, 10.01, Money.units(Int.max_value()))
+  expect Schedule(10, [Milestone { name: "All", amount }]) fails ScheduleError.wrong_total(10)
+}
+
+test "a payment settles the earliest milestones first" {
+  var schedule = three_milestones()
+  schedule.pay(450)
+  expect schedule.summary() == "Shop 150.00, Launch 400.00"
+}
+
+test "a new price is spread over what's unpaid, in proportion" {
+  var schedule = three_milestones()
+  schedule.pay(400)
+  schedule.reprice(1400, Set())
+  expect schedule.summary() == "Shop 333.33, Launch 666.67"
+}
+
+test "a dropped feature's milestone goes with it" {
+  var schedule = three_milestones()
+  schedule.reprice(900, Set.of(["shop"]))
+  expect schedule.summary() == "Deposit 450.00, Launch 450.00"
+}
+
+test "more work after the last milestone is paid gets a new one" {
+  var schedule = three_milestones()
+  schedule.pay(1000)
+  schedule.reprice(1250, Set())
+  expect schedule.summary() == "Balance 250.00"
+}
+
+test "what was paid above the price is refunded, and no more" {
+  var schedule = three_milestones()
+  schedule.pay(600)
+  schedule.reprice(500, Set())
+  expect schedule.milestones.is_empty() and schedule.refund_due() == 100
+
+  expect schedule.refund(100.01) fails ScheduleError.refund_not_due(100)
+  schedule.refund(100)
+  expect schedule.refund_due() == 0
+
+  schedule.reprice(700, Set())
+  expect schedule.summary() == "Balance 200.00"
+}
+
+test "the payments have to fit in an amount" {
+  var schedule = three_milestones()
+  schedule.pay(max_amount)
+  expect schedule.pay(0.01) fails ScheduleError.too_much_paid
+  expect schedule.refund_due() == max_amount - 1000
+}
