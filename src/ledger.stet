@@ -36,7 +36,7 @@ pub type Ledger { pub readonly terms: Terms, pub readonly lines: List<Line>, bid
 // Shares out the fixed price among the bid's tasks, in proportion to their list prices.
 pub fn Ledger.new(tasks: [Task], is_in_bid: [Bool], price: Amount, terms: Terms) -> Ledger {
   require is_in_bid.size == tasks.size
-  claim if succeeds { result.price() == price and result.scope() == is_in_bid }
+  claim if succeeds { result.total() == price and result.scope() == is_in_bid }
 
   weights =
     List.filled_by(tasks.size, i => if is_in_bid[i] { Money(tasks[i].list_price) } else { 0 })
@@ -57,14 +57,21 @@ pub fn Ledger.new(tasks: [Task], is_in_bid: [Bool], price: Amount, terms: Terms)
 // A flag for each task, which is set if it's part of the project.
 pub fn Ledger.scope(self) -> List<Bool> { @lines.map(line => line.is_in_scope()) }
 
+// Each task's charge, counted once. Claims use this, since a sum in the code could overflow.
+pub spec fn Ledger.total(self) -> Money {
+  @lines.sum(line => line.charge(@terms.cancellation_fee_percent))
+}
+
 // What the project costs in all, if it's finished as it now stands.
 pub fn Ledger.price(self) -> Money {
+  claim result == @total()
+
   @lines.sum(line => line.charge(@terms.cancellation_fee_percent))
 }
 
 // What the project costs in all, if the client stops now.
 pub fn Ledger.stop_price(self) -> Money {
-  claim @lines.sum(line => Money(line.built)) <= result <= @price()
+  claim @lines.sum(line => Money(line.built)) <= result <= @total()
 
   @lines.sum(line => line.charge_if_canceled(@terms.cancellation_fee_percent))
 }
@@ -72,7 +79,7 @@ pub fn Ledger.stop_price(self) -> Money {
 pub fn Ledger.advance(edit self, task: Size, percent_done: Percent) {
   proved require task < @lines.size
   proved require @lines[task].is_in_scope(), percent_done >= @lines[task].percent_done
-  claim @price() == (old self).price() and @scope() == (old self).scope()
+  claim @total() == (old self).total() and @scope() == (old self).scope()
 
   @lines[task].advance(percent_done)
 }
@@ -120,9 +127,12 @@ pub spec fn is_fair_change(before: Line, after: Line) -> Bool {
 // that are needed by features that were there before the change.
 pub fn Ledger.rescope(edit self, is_kept: [Bool], is_wanted: [Bool]) -> Repricing {
   require is_kept.size == @lines.size, is_wanted.size == @lines.size
+  spec is_only_dropping = every i, line in old @lines { line.is_in_scope() or not is_wanted[i] }
+
   claim @scope() == is_wanted and @terms == old @terms
   claim every i, line in @lines { is_fair_change((old @lines)[i], line) }
-  claim result.old_price == (old self).price() and result.new_price() == @price()
+  claim result.old_price == (old self).total() and result.new_price() == @total()
+  claim if is_only_dropping { @total() <= (old self).total() }
   claim if @terms.discount_covers is :bid_only { result.discount == 0 }
   claim if @terms.discount_covers is :swaps {
     result.discount <= (old self).canceled_work(is_wanted).discount
@@ -133,6 +143,7 @@ pub fn Ledger.rescope(edit self, is_kept: [Bool], is_wanted: [Bool]) -> Repricin
   var repricing = Repricing { old_price: @price() }
   for i in 0..@lines.size {
     invariant repricing.new_price() == @lines.sum(line => line.charge(fee_percent))
+    invariant if is_only_dropping { repricing.new_price() <= repricing.old_price }
     invariant 0 <= repricing.discount <= discounts[..i].sum()
 
     edit line = @lines[i]

@@ -1,0 +1,145 @@
+// A fixed-price project, from its bid through each report, payment and change of scope. This is the
+// library's main module. A call that fails leaves the project as it was.
+import ./ledger { Ledger, Repricing, Terms, is_fair_change }
+import ./money { Amount, Money, Percent }
+import ./plan { Plan }
+import ./schedule { Milestone, Schedule }
+
+// The original bid. Its price may be below its tasks' list prices, or above them.
+pub data Agreement {
+  features: List<Text>,
+  price: Amount,
+  milestones: List<Milestone>,
+  terms: Terms,
+}
+
+// The features that go and come in one change. A swap has some of each.
+pub data Change { drop: List<Text> = [], add: List<Text> = [] }
+
+pub type ProjectError =
+  | feature_not_included(Text)
+  | feature_already_included(Text)
+  | task_not_needed(Text)
+  | progress_undone(task: Text, percent_done: Percent)
+
+pub ProjectError is Shown {
+  fn text(self) -> Text {
+    match self {
+      :feature_not_included(name) => "the feature \"{name}\" isn't part of the project"
+      :feature_already_included(name) => "the feature \"{name}\" is already part of the project"
+      :task_not_needed(name) => "no feature of the project needs the task \"{name}\""
+      :progress_undone(name, percent) => "the task \"{name}\" is already {percent}% done"
+    }
+  }
+}
+
+pub type Project {
+  pub readonly plan: Plan,
+  pub readonly has_feature: List<Bool>,  // Which of the plan's features are in the project now.
+  pub readonly had_feature: List<Bool>,  // Which have ever been.
+  pub readonly ledger: Ledger,
+  pub readonly schedule: Schedule,
+}
+  claim @has_feature.size == @plan.features.size and @had_feature.size == @plan.features.size
+
+  // Every task that a remaining feature needs is being charged for, and no other is.
+  claim @plan.covers(@ledger.scope(), @has_feature)
+  claim every task, line in @ledger.lines {
+    if line.is_in_scope() { @plan.is_essential(task, @has_feature) }
+  }
+
+  claim @schedule.price == @ledger.total()
+
+  // Nothing takes back work that's been built, or what it earned.
+  claim every pub method {
+    every task, line in (old self).ledger.lines {
+      @ledger.lines[task].built >= line.built
+        and @ledger.lines[task].percent_done >= line.percent_done
+    }
+  }
+
+pub fn Project.new(take plan: Plan, agreement: Agreement) -> Project {
+  claim if succeeds { result.price() == agreement.price }
+
+  var has_feature = List.filled(plan.features.size, false)
+  for name in agreement.features { has_feature[plan.feature_number(name)] = true }
+
+  for milestone in agreement.milestones {
+    name = milestone.feature else continue
+    if not has_feature[plan.feature_number(name)] { fail ProjectError.feature_not_included(name) }
+  }
+
+  ledger = Ledger(plan.tasks, plan.tasks_needed(has_feature), agreement.price, agreement.terms)
+  schedule = Schedule(agreement.price, agreement.milestones)
+  Project { plan, has_feature, had_feature: has_feature, ledger, schedule }
+}
+
+// The revised price, which is what the project costs in all if it's finished as it now stands.
+pub fn Project.price(self) -> Money { @schedule.price }
+
+// What the client has to pay to stop now. It's negative if they'd get money back.
+pub fn Project.due_on_stopping(self) -> Money { @schedule.balance_at(@ledger.stop_price()) }
+
+// Records how much of a task is done in all.
+pub fn Project.record_progress(edit self, task: Str, percent_done: Percent) {
+  claim if fails { identical(self, old self) }
+  claim @price() == (old self).price()
+
+  number = @plan.task_number(task)
+  line = @ledger.lines[number]
+  if percent_done == line.percent_done { return }
+  if not line.is_in_scope() { fail ProjectError.task_not_needed(task) }
+  if percent_done < line.percent_done { fail ProjectError.progress_undone(task, line.percent_done) }
+  @ledger.advance(number, percent_done)
+}
+
+// Records a payment from the client.
+pub fn Project.record_payment(edit self, amount: Amount) {
+  claim if fails { identical(self, old self) }
+  claim if succeeds { @schedule.paid == old @schedule.paid + amount }
+  claim @price() == (old self).price()
+
+  @schedule.pay(amount)
+}
+
+// Records that some or all of the refund that's due has been paid to the client.
+pub fn Project.record_refund(edit self, amount: Amount) {
+  claim if fails { identical(self, old self) }
+  claim if succeeds { @schedule.refunded == old @schedule.refunded + amount }
+  claim @price() == (old self).price()
+
+  @schedule.refund(amount)
+}
+
+// Drops and adds features, and reprices the project. To quote a change, make it on a copy.
+pub fn Project.rescope(edit self, change: Change) -> Repricing {
+  claim if fails { identical(self, old self) }
+  claim if succeeds {
+    result.old_price == (old self).price() and result.new_price() == @price()
+  }
+
+  claim every task, line in @ledger.lines { is_fair_change((old self).ledger.lines[task], line) }
+  claim @schedule.paid == old @schedule.paid and @schedule.refunded == old @schedule.refunded
+  claim if change.add.is_empty() { @price() <= (old self).price() }
+
+  var is_kept = copy @has_feature
+  for name in change.drop {
+    feature = @plan.feature_number(name)
+    if not @has_feature[feature] { fail ProjectError.feature_not_included(name) }
+    is_kept[feature] = false
+  }
+
+  var is_wanted = copy is_kept
+  for name in change.add {
+    feature = @plan.feature_number(name)
+    if @has_feature[feature] { fail ProjectError.feature_already_included(name) }
+    is_wanted[feature] = true
+  }
+
+  prove if change.add.is_empty() { @plan.covers(@ledger.scope(), is_wanted) }
+  repricing = @ledger.rescope(@plan.tasks_needed(is_kept), @plan.tasks_needed(is_wanted))
+  @schedule.reprice(repricing.new_price(), Set.of(change.drop))
+  @had_feature = List.filled_by(is_wanted.size, i => @had_feature[i] or is_wanted[i])
+  @has_feature = is_wanted
+  repricing
+}
