@@ -1,4 +1,5 @@
 // The features that are on offer, and the tasks that each depends on.
+import graph
 import ./money { Amount, Money, max_amount }
 
 // A piece of work, with the names of the tasks that it builds on.
@@ -126,4 +127,15 @@ pub fn Plan.tasks_needed(self, has_feature: [Bool]) -> List<Bool> {
   }
 
   is_needed
+}
+
+// Given a flag for each task, returns a flag for each feature, which is set if it needs a flagged
+// task, directly or through other tasks.
+pub fn Plan.features_needing(self, is_flagged: [Bool]) -> List<Bool> {
+  leads_to_flagged = graph.Graph
+    .of(@task_needs, (edges, needs) => {
+      for task in needs { edges.add(task) }
+    })
+    .ancestors(is_flagged)
+  @feature_needs.map(needs => needs.any(task => leads_to_flagged[task]))
 }

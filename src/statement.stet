@@ -1,0 +1,111 @@
+// Where a project stands: its price, its remaining payments, and what became of each piece of work.
+import ./line { Line }
+import ./money { Money, Percent }
+import ./project { Project }
+import ./schedule { Milestone, total }
+
+pub type FeatureStatus =
+  | included   // It's part of the project.
+  | dropped    // It has gone, and no work on it was lost.
+  | abandoned  // It has gone, and some of the work that it needed is wasted.
+
+pub type TaskStatus =
+  | needed    // It's part of the project.
+  | reusable  // It was begun for features that have gone, and one that was added needs it.
+  | wasted    // It was begun, and nothing needs it now.
+  | canceled  // It wasn't begun, and nothing needs it now.
+
+pub data FeatureEntry { name: Text, status: FeatureStatus }
+
+// `charge` is what the task adds to the price, and `built` is the part of that for work that's
+// done.
+pub data TaskEntry {
+  name: Text,
+  status: TaskStatus,
+  percent_done: Percent,
+  built: Money,
+  charge: Money,
+}
+
+// Features and tasks that were never ordered are left out.
+pub data Statement {
+  features: List<FeatureEntry>,
+  tasks: List<TaskEntry>,
+  revised_price: Money,
+  paid: Money,
+  refunded: Money,
+  refund_due: Money,
+  milestones: List<Milestone>,
+  due_on_stopping: Money,  // This is negative if the client would get money back.
+}
+
+pub fn Statement.new(project: Project) -> Statement {
+  spec settlement = result.paid - result.refunded + result.due_on_stopping
+
+  claim result.revised_price == project.price()
+  claim result.revised_price == result.tasks.sum(task => task.charge)
+  claim result.paid == project.schedule.paid and result.refunded == project.schedule.refunded
+  claim result.paid + total(result.milestones) - result.refunded - result.refund_due
+    == result.revised_price
+  claim result.refund_due == 0 or (result.refund_due > 0 and total(result.milestones) == 0)
+  claim result.tasks.sum(task => task.built) <= settlement <= result.revised_price
+
+  Statement {
+    features: feature_entries(project),
+    tasks: task_entries(project),
+    revised_price: project.price(),
+    paid: project.schedule.paid,
+    refunded: project.schedule.refunded,
+    refund_due: project.schedule.refund_due(),
+    milestones: project.schedule.milestones,
+    due_on_stopping: project.due_on_stopping(),
+  }
+}
+
+fn feature_entries(project: Project) -> List<FeatureEntry> {
+  has_waste = project.plan.features_needing(project.ledger.lines.map(line => line.is_wasted()))
+  var entries = List<FeatureEntry>()
+  for i, feature in project.plan.features {
+    if not project.had_feature[i] { continue }
+    entries.push(FeatureEntry {
+      name: feature.name,
+      status: feature_status(project.has_feature[i], has_waste[i]),
+    })
+  }
+
+  entries
+}
+
+table feature_status(is_included: Bool, has_waste: Bool) -> FeatureStatus {
+  true  | _     => :included
+  false | false => :dropped
+  false | true  => :abandoned
+}
+
+fn task_entries(project: Project) -> List<TaskEntry> {
+  claim result.sum(task => task.charge) == project.ledger.total()
+  claim result.sum(task => task.built) == project.ledger.lines.sum(line => Money(line.built))
+
+  var entries = List<TaskEntry>()
+  for i, line in project.ledger.lines {
+    status = task_status(line) else continue
+    entries.push(TaskEntry {
+      name: project.plan.tasks[i].name,
+      status,
+      percent_done: line.percent_done,
+      built: line.built,
+      charge: line.charge(project.ledger.terms.cancellation_fee_percent),
+    })
+  }
+
+  entries
+}
+
+fn task_status(line: Line) -> TaskStatus? {
+  match line.standing {
+    :unordered => none
+    :needed => :needed
+    :reusable => :reusable
+    :canceled => if line.is_wasted() { :wasted } else { :canceled }
+  }
+}

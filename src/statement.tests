@@ -1,0 +1,45 @@
+import ./project { Change }
+import ./website { halfway_website, website_agreement, website_plan }
+
+fn task_summary(project: Project) -> Text {
+  Statement(project).tasks.map(task => "{task.name} {task.status.name}").join(", ")
+}
+
+fn feature_summary(project: Project) -> Text {
+  Statement(project).features.map(feature => "{feature.name} {feature.status.name}").join(", ")
+}
+
+test "a swap sorts the groundwork into needed, reusable and wasted" {
+  var project = halfway_website()
+  _ = project.rescope(Change { drop: ["shop"], add: ["booking"] })
+  expect task_summary(project)
+    == "design needed, content needed, payments reusable, catalog wasted, checkout canceled, "
+      + "calendar needed, reservations needed"
+  expect feature_summary(project) == "pages included, shop abandoned, booking included"
+}
+
+test "wasted groundwork becomes reusable when a later feature needs it, at no new charge" {
+  var project = halfway_website()
+  _ = project.rescope(Change { drop: ["shop"] })
+  wasted = TaskEntry {
+    name: "payments",
+    status: :wasted,
+    percent_done: 100,
+    built: 1200,
+    charge: 1200,
+  }
+
+  expect Statement(project).tasks[2] == wasted
+
+  _ = project.rescope(Change { add: ["booking"] })
+  expect Statement(project).tasks[2] == TaskEntry { ..wasted, status: :reusable }
+}
+
+test "a feature whose only built work is still needed is dropped, and not abandoned" {
+  var project = Project(website_plan(), website_agreement())
+  project.record_progress("design", 100)
+  _ = project.rescope(Change { drop: ["shop"] })
+  expect feature_summary(project) == "pages included, shop dropped"
+  expect task_summary(project)
+    == "design needed, content needed, payments canceled, catalog canceled, checkout canceled"
+}
