@@ -11,6 +11,7 @@ data Options {
   file: cli.File?,
   drop: List<Text>,  // quote a change that drops this feature
   add: List<Text>,   // quote a change that adds this feature
+  json: Bool,        // print JSON
 }
 
 Options is cli.Cli {
@@ -21,7 +22,7 @@ fn statement_for(source: [u8], options: Options) -> Text {
   var history = History.read(source)
   change = Change { drop: options.drop, add: options.add }
   if change != Change {} { history.rescope(change) }
-  report.text(history)
+  if options.json { report.as_json(history) } else { report.as_text(history) }
 }
 
 // Prints the message on standard error, with any control characters escaped, and returns the code.

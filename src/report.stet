@@ -1,12 +1,27 @@
-// Writes a project's statement for people to read.
+// Writes a project's statement as text for people, or as JSON for programs.
+import json { Json }
 import printf
 import unicode
+import ./ledger { Repricing }
 import ./money { Money }
 import ./project { Change }
 import ./project_file { History, PricedChange }
 import ./statement { Statement }
 
-pub fn text(history: History) -> Text {
+data JsonReport is Json { changes: List<JsonChange>, statement: Statement }
+data JsonChange { change: Change, repricing: Repricing, new_price: Money }
+
+pub fn as_json(history: History) -> Text {
+  changes = history.changes.map(priced => JsonChange {
+    change: priced.change,
+    repricing: priced.repricing,
+    new_price: priced.repricing.new_price(),
+  })
+
+  json.encode(JsonReport { changes, statement: Statement(history.project) }) + "\n"
+}
+
+pub fn as_text(history: History) -> Text {
   statement = Statement(history.project)
   sections = history.changes.map(change_section) + [
     feature_section(statement),
