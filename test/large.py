@@ -1,0 +1,64 @@
+#!/usr/bin/env python3
+"""Runs the built program on a very large project, and on the largest amounts that it accepts."""
+import json
+import os
+import subprocess
+from decimal import Decimal
+
+MAX_AMOUNT = 10**15
+
+
+def statement_of(project):
+    source = json.dumps(project).encode()
+    program = os.environ["PROGRAM"]
+    subprocess.run([program], input=source, stdout=subprocess.DEVNULL, check=True)
+    output = subprocess.run([program, "--json"], input=source, stdout=subprocess.PIPE, check=True)
+    statement = json.loads(output.stdout, parse_float=Decimal)["statement"]
+    to_come = sum(milestone["amount"] for milestone in statement["milestones"])
+    given_back = statement["refunded"] + statement["refund_due"]
+    assert statement["paid"] + to_come - given_back == statement["revised_price"]
+    return statement
+
+
+def agreement(features, milestones, fee_percent):
+    return {
+        "features": features,
+        "price": sum(milestones),
+        "milestones": [{"name": f"m{i}", "amount": amount} for i, amount in enumerate(milestones)],
+        "terms": {"cancellation_fee_percent": fee_percent, "discount_covers": "swaps"},
+    }
+
+
+# Every feature shares one long chain of groundwork, and each swap is an even trade.
+chain, swaps = 100_000, 200
+tasks = [{"name": "g0", "list_price": 10}]
+tasks += [{"name": f"g{i}", "list_price": 10, "needs": [f"g{i - 1}"]} for i in range(1, chain)]
+tasks += [{"name": f"t{i}", "list_price": 10, "needs": [f"g{chain - 1}"]} for i in range(swaps + 1)]
+history = [{"progress": {f"g{i}": 50}} for i in range(chain)]
+for i in range(swaps):
+    history += [{"change": {"drop": [f"f{i}"], "add": [f"f{i + 1}"]}}, {"payment": 1000}]
+statement = statement_of({
+    "tasks": tasks,
+    "features": [{"name": f"f{i}", "needs": [f"t{i}"]} for i in range(swaps + 1)],
+    "agreement": agreement(["f0"], [8] + [800] * (chain // 100), fee_percent=0),
+    "history": history,
+})
+assert statement["revised_price"] == 8 * (chain + 1)
+assert statement["due_on_stopping"] == 4 * chain - 1000 * swaps
+assert sum(task["status"] == "reusable" for task in statement["tasks"]) == chain
+
+# The highest bid for the cheapest task, and then the dearest addition, nearly double the limit.
+statement = statement_of({
+    "tasks": [{"name": "a", "list_price": 1}, {"name": "b", "list_price": MAX_AMOUNT - 1}],
+    "features": [{"name": "a", "needs": ["a"]}, {"name": "b", "needs": ["b"]}],
+    "agreement": agreement(["a"], [1, MAX_AMOUNT - 1], fee_percent=100),
+    "history": [
+        {"change": {"add": ["b"]}},
+        {"progress": {"a": 99, "b": 33}},
+        {"change": {"drop": ["a", "b"]}},
+        {"change": {"add": ["a", "b"]}},
+        {"payment": MAX_AMOUNT},
+    ],
+})
+assert statement["revised_price"] == 2 * MAX_AMOUNT - 1
+assert statement["due_on_stopping"] == MAX_AMOUNT - 1
