@@ -84,9 +84,17 @@ pub fn Ledger.advance(edit self, task: Size, percent_done: Percent) {
   @lines[task].advance(percent_done)
 }
 
+// The discount on the unbuilt work that a change to this scope cancels.
+spec fn discount_given_up(lines: [Line], is_wanted: [Bool]) -> Money {
+  range_list(0, min(lines.size, is_wanted.size)).sum(i => {
+    if lines[i].is_in_scope() and not is_wanted[i] { lines[i].unbuilt_discount() } else { Money(0) }
+  })
+}
+
 // The unbuilt work that a change to this scope would cancel.
 fn Ledger.canceled_work(self, is_wanted: [Bool]) -> Discounted {
   require is_wanted.size == @lines.size
+  claim result.discount == discount_given_up(@lines, is_wanted)
 
   var list_price: Money = 0, discount: Money = 0
   for i, line in @lines {
@@ -103,7 +111,7 @@ fn Ledger.discount_shares(self, is_wanted: [Bool]) -> List<Money> {
   require is_wanted.size == @lines.size
   claim result.size == @lines.size and result.all(share => share >= 0)
   claim if @terms.discount_covers is :bid_only { result.sum() == 0 }
-  claim if @terms.discount_covers is :swaps { result.sum() <= @canceled_work(is_wanted).discount }
+  claim if @terms.discount_covers is :swaps { result.sum() <= discount_given_up(@lines, is_wanted) }
 
   weights = List.filled_by(@lines.size, i => {
     if is_wanted[i] and not @lines[i].is_in_scope() { @lines[i].unbuilt_list_price() } else { 0 }
@@ -123,6 +131,14 @@ pub spec fn is_fair_change(before: Line, after: Line) -> Bool {
     and before.unbuilt <= after.unbuilt <= if is_ordered { before.quote() } else { before.unbuilt }
 }
 
+// How far below its quote a change priced the work that it brought into the project.
+spec fn discount_granted(before: [Line], after: [Line]) -> Money {
+  range_list(0, min(before.size, after.size)).sum(i => {
+    is_ordered = after[i].is_in_scope() and not before[i].is_in_scope()
+    if is_ordered { before[i].quote() - after[i].unbuilt } else { Money(0) }
+  })
+}
+
 // Changes the scope to the tasks that are flagged in `is_wanted`. `is_kept` flags those of them
 // that are needed by features that were there before the change.
 pub fn Ledger.rescope(edit self, is_kept: [Bool], is_wanted: [Bool]) -> Repricing {
@@ -133,9 +149,10 @@ pub fn Ledger.rescope(edit self, is_kept: [Bool], is_wanted: [Bool]) -> Repricin
   claim every i, line in @lines { is_fair_change((old @lines)[i], line) }
   claim result.old_price == (old self).total() and result.new_price() == @total()
   claim if is_only_dropping { @total() <= (old self).total() }
+  claim result.discount == discount_granted(old @lines, @lines)
   claim if @terms.discount_covers is :bid_only { result.discount == 0 }
   claim if @terms.discount_covers is :swaps {
-    result.discount <= (old self).canceled_work(is_wanted).discount
+    result.discount <= discount_given_up(old @lines, is_wanted)
   }
 
   fee_percent = @terms.cancellation_fee_percent
@@ -144,6 +161,7 @@ pub fn Ledger.rescope(edit self, is_kept: [Bool], is_wanted: [Bool]) -> Repricin
   for i in 0..@lines.size {
     invariant repricing.new_price() == @lines.sum(line => line.charge(fee_percent))
     invariant if is_only_dropping { repricing.new_price() <= repricing.old_price }
+    invariant repricing.discount == discount_granted((old @lines)[..i], @lines)
     invariant 0 <= repricing.discount <= discounts[..i].sum()
 
     edit line = @lines[i]

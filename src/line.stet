@@ -33,6 +33,8 @@ pub fn Line.is_wasted(self) -> Bool { @standing is :canceled and @percent_done >
 
 // The list price of the part that isn't built.
 pub fn Line.unbuilt_list_price(self) -> Money {
+  claim result.units == (@list_price.units * (100 - @percent_done)).ceil_div(100)
+
   @list_price - fraction_of(@list_price, @percent_done, 100)
 }
 
@@ -87,7 +89,11 @@ pub fn Line.hand_over(edit self) {
 
 // What it costs to order the rest of this task with no discount. Canceled work never comes back
 // cheaper than it was, or the client could cut its price by dropping it and asking for it again.
-pub fn Line.quote(self) -> Money { max(@unbuilt_list_price(), @unbuilt) }
+pub fn Line.quote(self) -> Money {
+  claim if @standing is :unordered { result == @list_price }
+
+  max(@unbuilt_list_price(), @unbuilt)
+}
 
 // Brings the task into the project, with up to `discount` off the list price of what isn't built.
 pub fn Line.order(edit self, discount: Money) {
