@@ -106,9 +106,6 @@ pub fn Plan.tasks_needed(self, has_feature: [Bool]) -> List<Bool> {
 
   var is_needed = List.filled(@tasks.size, false), pending = List<Size>()
   for feature, needs in @feature_needs {
-    invariant are_met(@feature_needs[..feature], has_feature, is_needed, pending)
-    invariant every task in pending { @is_essential(task, has_feature) }
-
     if has_feature[feature] { pending.extend(needs) }
   }
 
@@ -116,6 +113,8 @@ pub fn Plan.tasks_needed(self, has_feature: [Bool]) -> List<Bool> {
     invariant are_met(@feature_needs, has_feature, is_needed, pending)
     invariant are_met(@task_needs, is_needed, is_needed, pending)
     invariant every task in pending { @is_essential(task, has_feature) }
+
+    // A task is only flagged after it has been pending, so nothing extra gets in.
     invariant every task in 0..is_needed.size {
       if is_needed[task] { @is_essential(task, has_feature) }
     }

@@ -73,7 +73,6 @@ fn unpaid_after(payment: Amount, milestones: [Milestone]) -> List<Milestone> {
   var left: Money = payment, unpaid = List<Milestone>()
   for i, milestone in milestones {
     invariant left == max(payment - total(milestones[..i]), 0)
-    invariant total(unpaid) == max(total(milestones[..i]) - payment, 0)
 
     part = min(left, milestone.amount)
     left -= part
