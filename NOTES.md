@@ -23,3 +23,23 @@
    price.
 6. Dropping a feature never raises the price, and stopping never costs more than finishing.
 7. A change, a report or a payment that's refused changes nothing.
+
+## Other rules
+
+- There's one currency, with two decimal places. A finer amount is refused, and never rounded.
+- Fees, carried discounts and what each report of progress earns are rounded down to a cent. So many
+  small reports can earn a few cents less than one large one, until the task is finished.
+- When an amount is shared out, spare cents go to the shares that lost the most by rounding, and to
+  the earlier of two that tie.
+- A bid above its list price is shared out in the same way. New work doesn't pay that premium.
+- A bid whose tasks all have a list price of 0 is refused, since there's nothing to share it by.
+- A drop and a later, separate addition aren't a swap, so under `swaps` no discount carries over.
+- Under `all_work`, a swap never gets less discount than it would under `swaps`.
+- A change can't drop a feature that isn't in the project, or add one that is, even if it drops it too.
+- Progress can't go down, or be made on a task that nothing needs. It may be made before the tasks
+  that it builds on are done.
+- Tasks may need each other, and then come and go together.
+- A milestone that names a feature goes when that feature does, and can only name one from the bid.
+  A milestone that falls to 0 goes too. If money is owed and none remains, it's due at "Balance".
+- A payment may be more than what's owed. A refund can't be more than what's due.
+- Names are compared exactly, and an unknown field in the file is refused.
