@@ -1,16 +1,19 @@
 // Compares generated projects with a slow model, which works in whole cents from the rules in
 // README.md and shares no code with the library.
+import arrays
+import random
 import ./discount { DiscountScope }
-import ./ledger { Terms }
+import ./ledger { NothingToPrice, Repricing, Terms }
 import ./money { Money, Percent }
 import ./plan { Feature, Plan, Task }
 import ./project { Agreement, Change, Project }
 import ./schedule { Milestone }
-import ./statement { Statement, TaskStatus }
+import ./statement { FeatureStatus, Statement, TaskStatus }
 
 // With so few tasks and features, they often overlap.
 const task_count = 6
 const feature_count = 4
+const milestone_count = 4
 
 type TaskNumber = Int where 0 <= it < task_count
 type FeatureNumber = Int where 0 <= it < feature_count
@@ -21,6 +24,8 @@ data Bid {
   feature_tasks: [(TaskNumber, TaskNumber); feature_count],
   has_feature: [Bool; feature_count],
   cents: u16,
+  milestone_weights: [u8; milestone_count],
+  milestone_features: [FeatureNumber?; milestone_count],
   fee_percent: Percent,
   discount_covers: DiscountScope,
 }
@@ -37,7 +42,27 @@ data ModelTask {
   is_reused: Bool = false,
 }
 
-data Model { bid: Bid, has_feature: [Bool; feature_count], tasks: List<ModelTask>, held: Int = 0 }
+data ModelMilestone { name: Text, cents: Int, feature: Text? = none }
+
+// How a change moved the price.
+data Breakdown {
+  old_price: Int,
+  credit: Int = 0,
+  fee: Int = 0,
+  new_work: Int = 0,
+  discount: Int = 0,
+  fee_waived: Int = 0,
+}
+
+data Model {
+  bid: Bid,
+  has_feature: [Bool; feature_count],
+  dropped: Set<Int> = Set(),
+  tasks: List<ModelTask>,
+  milestones: List<ModelMilestone>,
+  paid: Int = 0,
+  refunded: Int = 0,
+}
 
 fn Bid.needs(self, has_feature: [Bool], task: Int) -> Bool {
   for feature, (first, second) in @feature_tasks {
@@ -68,6 +93,18 @@ fn shares(cents: Int, weights: [Int]) -> List<Int> {
   parts
 }
 
+// The last one has at least some weight, so that they add up to the price.
+fn Bid.milestones(self) -> List<ModelMilestone> {
+  var weights = @milestone_weights.map(weight => Int(weight))
+  weights[milestone_count - 1] += 1
+  amounts = shares(@cents, weights)
+  List.filled_by(milestone_count, i => ModelMilestone {
+    name: "m{i}",
+    cents: amounts[i],
+    feature: if @milestone_features[i] is some(n) and @has_feature[n] { "f{n}" } else { none },
+  })
+}
+
 fn Model.new(bid: Bid) -> Model {
   prices = shares(bid.cents, bid.weights())
   tasks = List.filled_by(task_count, i => {
@@ -78,7 +115,8 @@ fn Model.new(bid: Bid) -> Model {
     }
   })
 
-  Model { bid, has_feature: bid.has_feature, tasks }
+  milestones = bid.milestones().filter(milestone => milestone.cents > 0)
+  Model { bid, has_feature: bid.has_feature, tasks, milestones }
 }
 
 fn Model.needs(self, task: Int) -> Bool { @bid.needs(@has_feature, task) }
@@ -89,7 +127,19 @@ fn Model.charge(self, i: Int) -> Int {
 
 fn Model.price(self) -> Int { List.filled_by(task_count, i => @charge(i)).sum() }
 
-fn Model.status(self, i: Int) -> TaskStatus {
+fn Model.held(self) -> Int { @paid - @refunded }
+
+fn Model.feature_status(self, feature: Int) -> FeatureStatus {
+  if @has_feature[feature] { return :included }
+  alone = List.filled_by(feature_count, i => i == feature)
+  for i in 0..task_count {
+    if @bid.needs(alone, i) and @task_status(i) is :wasted { return :abandoned }
+  }
+
+  :dropped
+}
+
+fn Model.task_status(self, i: Int) -> TaskStatus {
   if not @needs(i) {
     return if @tasks[i].done > 0 { :wasted } else { :canceled }
   }
@@ -109,11 +159,40 @@ fn Model.work(edit self, i: Int, done: Int) -> Bool {
   true
 }
 
-fn Model.change(edit self, flips: [Bool]) {
+fn Model.pay(edit self, cents: Int) {
+  @paid += cents
+  var left = cents
+  while @milestones.size > 0 and @milestones[0].cents <= left {
+    left -= @milestones.remove(0).cents
+  }
+
+  if @milestones.size > 0 { @milestones[0].cents -= left }
+}
+
+fn Model.reschedule(edit self) {
+  for feature in @dropped {
+    @milestones.retain(milestone => milestone.feature != "f{feature}")
+  }
+
+  if @milestones.is_empty() {
+    @milestones.push(ModelMilestone { name: "Balance", cents: 1 })
+  }
+
+  owed = max(@price() - @held(), 0)
+  for i, share in shares(owed, @milestones.map(milestone => milestone.cents)) {
+    @milestones[i].cents = share
+  }
+
+  @milestones.retain(milestone => milestone.cents > 0)
+}
+
+fn Model.change(edit self, flips: [Bool]) -> Breakdown {
+  var breakdown = Breakdown { old_price: @price() }
   var after = @has_feature, kept = copy @has_feature
   for i, is_flipped in flips {
     after[i] = @has_feature[i] != is_flipped
     kept[i] = @has_feature[i] and not is_flipped
+    if @has_feature[i] and is_flipped { @dropped.add(i) }
   }
 
   var canceled_list = 0, freed = 0, new_list = List.filled(task_count, 0)
@@ -123,6 +202,8 @@ fn Model.change(edit self, flips: [Bool]) {
     if @needs(i) and not @bid.needs(after, i) {
       canceled_list += list_left
       freed += max(list_left - task.unbuilt, 0)
+      breakdown.credit += task.unbuilt
+      breakdown.fee += task.unbuilt * @bid.fee_percent / 100
     }
   }
 
@@ -136,16 +217,40 @@ fn Model.change(edit self, flips: [Bool]) {
 
   for i, share in shares(discount, new_list) {
     if not @bid.needs(after, i) { continue }
-    @tasks[i].was_ordered = true
-    @tasks[i].unbuilt = max(@tasks[i].unbuilt, new_list[i] - share)
+    if not @needs(i) {
+      breakdown.fee_waived += @charge(i) - @tasks[i].built
+      undiscounted = max(@tasks[i].unbuilt, new_list[i])
+      @tasks[i].unbuilt = max(@tasks[i].unbuilt, new_list[i] - share)
+      @tasks[i].was_ordered = true
+      breakdown.new_work += undiscounted
+      breakdown.discount += undiscounted - @tasks[i].unbuilt
+    }
+
     if not @bid.needs(kept, i) { @tasks[i].is_reused = @tasks[i].done > 0 }
   }
 
   @has_feature = after
+  @reschedule()
+  breakdown
 }
 
 fn feature_names(is_chosen: fn(Int) -> Bool) -> List<Text> {
   List.filled_by(feature_count, i => i).filter(i => is_chosen(i)).map(i => "f{i}")
+}
+
+fn ModelMilestone.in_money(self) -> Milestone {
+  Milestone { name: @name, amount: Money.units(@cents), feature: @feature }
+}
+
+fn Breakdown.in_money(self) -> Repricing {
+  Repricing {
+    old_price: Money.units(@old_price),
+    credit: Money.units(@credit),
+    cancellation_fee: Money.units(@fee),
+    new_work: Money.units(@new_work),
+    discount: Money.units(@discount),
+    fee_waived: Money.units(@fee_waived),
+  }
 }
 
 fn Bid.project(self) -> Project {
@@ -160,16 +265,10 @@ fn Bid.project(self) -> Project {
     needs: ["t{@feature_tasks[i].0}", "t{@feature_tasks[i].1}"],
   })
 
-  agreed = feature_names(i => @has_feature[i])
-  third = Money.units(@cents / 3)
   Project(Plan(tasks, features), Agreement {
-    features: agreed,
+    features: feature_names(i => @has_feature[i]),
     price: Money.units(@cents),
-    milestones: [
-      Milestone { name: "first", amount: third },
-      Milestone { name: "second", amount: third, feature: agreed.first() },
-      Milestone { name: "third", amount: Money.units(@cents) - third * 2 },
-    ],
+    milestones: @milestones().map(due => due.in_money()),
     terms: Terms { cancellation_fee_percent: @fee_percent, discount_covers: @discount_covers },
   })
 }
@@ -183,21 +282,21 @@ fn take_step(edit project: Project, edit model: Model, step: Step) {
     }
     :pay(cents) => {
       project.record_payment(Money.units(cents))
-      model.held += cents
+      model.pay(cents)
     }
-    :refund(cents) => if cents <= max(model.held - model.price(), 0) {
+    :refund(cents) => if cents <= max(model.held() - model.price(), 0) {
       project.record_refund(Money.units(cents))
-      model.held -= cents
+      model.refunded += cents
     } else {
       expect project.record_refund(Money.units(cents)) fails _
     }
     :change(flips) => {
-      _ = project.rescope(Change {
+      repricing = project.rescope(Change {
         drop: feature_names(i => flips[i] and model.has_feature[i]),
         add: feature_names(i => flips[i] and not model.has_feature[i]),
       })
 
-      model.change(flips)
+      expect repricing == model.change(flips).in_money()
     }
   }
 }
@@ -206,15 +305,25 @@ fn expect_same(project: Project, model: Model) {
   statement = Statement(project)
   ordered = List.filled_by(task_count, i => i).filter(i => model.tasks[i].was_ordered)
   expect statement.tasks.map(task => (task.name, task.status, task.built.units, task.charge.units))
-    == ordered.map(i => ("t{i}", model.status(i), model.tasks[i].built, model.charge(i)))
+    == ordered.map(i => ("t{i}", model.task_status(i), model.tasks[i].built, model.charge(i)))
+  expect statement.tasks.map(task => Int(task.percent_done))
+    == ordered.map(i => model.tasks[i].done)
+
+  listed =
+    List.filled_by(feature_count, i => i).filter(i => model.has_feature[i] or model.dropped.has(i))
+  expect statement.features.map(feature => (feature.name, feature.status))
+    == listed.map(i => ("f{i}", model.feature_status(i)))
+
+  expect statement.milestones == model.milestones.map(due => due.in_money())
+  expect (statement.paid.units, statement.refunded.units) == (model.paid, model.refunded)
   expect statement.revised_price.units == model.price()
-  expect statement.refund_due.units == max(model.held - model.price(), 0)
-  expect statement.milestones.sum(due => due.amount.units) == max(model.price() - model.held, 0)
+  expect statement.refund_due.units == max(model.held() - model.price(), 0)
+  expect statement.milestones.sum(due => due.amount.units) == max(model.price() - model.held(), 0)
 
   // Stopping costs the same as dropping every feature.
   var stopped = copy model
-  stopped.change(model.has_feature)
-  expect statement.due_on_stopping.units == stopped.price() - model.held
+  _ = stopped.change(model.has_feature)
+  expect statement.due_on_stopping.units == stopped.price() - model.held()
 
   // No task ever costs more than the larger of its list price and its share of the bid.
   for i, task in Model(model.bid).tasks {
@@ -222,9 +331,9 @@ fn expect_same(project: Project, model: Model) {
   }
 }
 
-test "a project agrees with the model after every step" (bid: Bid, steps: List<Step>) {
+fn expect_agreement(bid: Bid, steps: [Step]) {
   if bid.weights().sum() == 0 {
-    expect bid.project() fails _
+    expect bid.project() fails NothingToPrice {}
     return
   }
 
@@ -233,5 +342,52 @@ test "a project agrees with the model after every step" (bid: Bid, steps: List<S
   for step in steps {
     take_step(edit project, edit model, step)
     expect_same(project, model)
+  }
+}
+
+test "a project agrees with the model after every step" (bid: Bid, steps: List<Step>) {
+  expect_agreement(bid, steps)
+}
+
+// A bid that's usually a little below its list price.
+fn ordinary_bid(edit rng: random.Rng) -> Bid {
+  var bid = Bid {
+    list_cents: arrays.map([0; task_count], _ => u16(rng.below(9000))),
+    builds_on: [none; task_count],
+    feature_tasks: [(0, 0); feature_count],
+    has_feature: arrays.map([0; feature_count], _ => rng.chance(0.6)),
+    cents: 0,
+    milestone_weights: arrays.map([0; milestone_count], _ => u8(rng.below(10))),
+    milestone_features: [none; milestone_count],
+    fee_percent: rng.below(101),
+    discount_covers: rng.choice(DiscountScope.all) else never,
+  }
+
+  for edit other in bid.builds_on { other = TaskNumber.of(rng.below(3 * task_count)) }
+  for edit pair in bid.feature_tasks { pair = (rng.below(task_count), rng.below(task_count)) }
+  for edit feature in bid.milestone_features {
+    feature = FeatureNumber.of(rng.below(feature_count + 1))
+  }
+
+  bid.cents = u16(bid.weights().sum() * rng.between(50, 110) / 100)
+  bid
+}
+
+fn ordinary_step(edit rng: random.Rng) -> Step {
+  match rng.below(8) {
+    0..=2 => :work(rng.below(task_count), rng.below(101))
+    3 => :pay(u16(rng.below(5000)))
+    4 => :refund(u16(rng.below(1000)))
+    else => :change(arrays.map([0; feature_count], _ => rng.chance(0.3)))
+  }
+}
+
+// Generated values lean toward the extremes, so they seldom make a project that has a discount,
+// half-built work and unpaid milestones through many changes.
+test "a long project with ordinary amounts agrees with the model" (seed: u64) {
+  var rng = random.new(seed)
+  for _ in 0..5 {
+    bid = ordinary_bid(edit rng)
+    expect_agreement(bid, List.filled_by(30, _ => ordinary_step(edit rng)))
   }
 }

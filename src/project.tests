@@ -82,3 +82,18 @@ test "a milestone can only name a feature of the bid" {
   agreement.milestones[1].feature = "booking"
   expect Project(website_plan(), agreement) fails ProjectError.feature_not_included("booking")
 }
+
+test "a feature's milestone goes with it, even after a payment and another change" {
+  var agreement = website_agreement()
+  agreement.milestones[1].feature = "shop"
+  var project = Project(website_plan(), agreement)
+  project.record_payment(3500)
+  _ = project.rescope(Change { add: ["booking"] })
+  expect project.schedule.milestones == [
+    Milestone { name: "Beta", amount: 3166.67, feature: "shop" },
+    Milestone { name: "Launch", amount: 6333.33 },
+  ]
+
+  _ = project.rescope(Change { drop: ["shop"] })
+  expect project.schedule.milestones == [Milestone { name: "Launch", amount: 5900 }]
+}

@@ -43,3 +43,12 @@ test "a feature whose only built work is still needed is dropped, and not abando
   expect task_summary(project)
     == "design needed, content needed, payments canceled, catalog canceled, checkout canceled"
 }
+
+test "a feature stays on the statement through later changes" {
+  var project = halfway_website()
+  _ = project.rescope(Change { drop: ["shop"] })
+  _ = project.rescope(Change { add: ["booking"] })
+  _ = project.rescope(Change { drop: ["pages"] })
+  _ = project.rescope(Change {})
+  expect feature_summary(project) == "pages dropped, shop abandoned, booking included"
+}
