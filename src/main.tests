@@ -40,6 +40,22 @@ test "--json prints the same figures" with scenarios {
   })
 }
 
+test "--json lists every change, and the feature that a milestone is for" with scenarios {
+  with_tool(() => {
+    input = example_and(`{"change": {"drop": ["shop"]}}`)
+      .replace(`"name": "Beta"`, `"name": "Beta", "feature": "pages"`)
+    output = run_command("--add shop --json", input: input).stdout
+    expect output.contains(
+      `"new_price":5480.00},{"change":{"drop":[],"add":["shop"]},"repricing":{"old_price":5480.00,`
+        + `"credit":0.00,"cancellation_fee":0.00,"new_work":3500.00,"discount":0.00,`
+        + `"fee_waived":280.00},"new_price":8700.00}]`
+    )
+    expect output.contains(
+      `[{"name":"Beta","amount":2280.00,"feature":"pages"},{"name":"Launch","amount":3420.00}]`
+    )
+  })
+}
+
 test "refunds are taken off the payments" with scenarios {
   with_tool(() => {
     input = example_and(`{"payment": 5500}, {"refund": 200}`)
@@ -60,6 +76,62 @@ test "a name can't put control characters in the statement" with scenarios {
   with_tool(() => {
     input = example_and(`{"change": {"drop": ["shop"]}}`).replace("shop", `sh\u001bop`)
     expect run_command("", input: input).stdout.starts_with("Drop sh\u{fffd}op\n")
+  })
+}
+
+test "no task, feature or milestone can forge a row, or hide one" with scenarios {
+  with_tool(() => {
+    name = each("design", "pages", "Launch")
+    plain = run_command("", input: example).stdout
+    forged = run_command("", input: example.replace(name, `a\nb\r\u001b`)).stdout
+    expect forged.lines().size == plain.lines().size
+    expect forged.chars.all(c => c == '\n' or not c.is_unsafe_to_print())
+  })
+}
+
+test "each refusal says what's wrong" with scenarios {
+  with_tool(() => {
+    (input, message) = each(
+      (
+        example.replace(`"name": "content"`, `"name": "design"`),
+        `there are two tasks named "design"`,
+      ),
+      (
+        example.replace(`"name": "booking"`, `"name": "shop"`),
+        `there are two features named "shop"`,
+      ),
+      (example.replace(`["content"]`, `["copy"]`), `there's no task named "copy"`),
+      (
+        example.replace(`["pages", "shop"]`, `["pages", "blog"]`),
+        `there's no feature named "blog"`,
+      ),
+      (
+        example.replace(`["pages", "shop"]`, "[]"),
+        "the agreed features need no task that has a list price",
+      ),
+      (
+        example.replace("3500", "1000000000000000"),
+        "the list prices add up to more than 1000000000000000.00",
+      ),
+      (
+        example_and(`{"payment": 1000000000000000}`),
+        "history[2]: the payments add up to more than 1000000000000000.00",
+      ),
+      (
+        example_and(`{"change": {"add": ["shop"]}}`),
+        `history[2]: the feature "shop" is already part of the project`,
+      ),
+      (
+        example_and(`{"change": {"drop": ["booking"]}}`),
+        `history[2]: the feature "booking" isn't part of the project`,
+      ),
+      (
+        example_and(`{"progress": {"calendar": 1}}`),
+        `history[2]: no feature of the project needs the task "calendar"`,
+      ),
+    )
+    expect run_command("", input: input)
+      == CommandResult { exit_code: 1, stderr: "rescope: {message}\n" }
   })
 }
 

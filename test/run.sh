@@ -28,5 +28,13 @@ expect_text err "isn't part of the project"
 expect_exit 2 "$PROGRAM" missing
 expect_text err 'no such file or folder'
 
+expect_exit 2 "$PROGRAM" "$examples/website.json" --dorp shop
+expect_text err dorp
+
+if [ -w /dev/full ]; then
+  expect_exit 3 sh -c '"$PROGRAM" "$1" > /dev/full' sh "$examples/website.json"
+  expect_text err 'the output is incomplete'
+fi
+
 expect_exit 0 "$PROGRAM" --help
 expect_text out usage
