@@ -38,17 +38,72 @@ pub type Plan {
 }
   claim @task_needs.size == @tasks.size and @feature_needs.size == @features.size
 
+  // Each name leads to the one task or feature that has it.
+  claim every name, number in @task_numbers { number < @tasks.size and @tasks[number].name == name }
+  claim every number, task in @tasks { @task_numbers.get(task.name) == number }
+  claim every name, number in @feature_numbers {
+    number < @features.size and @features[number].name == name
+  }
+
+  claim every number, feature in @features { @feature_numbers.get(feature.name) == number }
+
+  // The numbered needs, which decide what's charged, are the ones that were given by name.
+  claim every i, task in @tasks { are_named(@task_needs[i], task.needs, @tasks) }
+  claim every i, feature in @features { are_named(@feature_needs[i], feature.needs, @tasks) }
+
+// Whether these are the numbers of the tasks that have these names.
+spec fn are_named(numbers: [Size], names: [Text], tasks: [Task]) -> Bool {
+  numbers.size == names.size
+    and every i, number in numbers { number < tasks.size and tasks[number].name == names[i] }
+}
+
+// Whether each name means one thing, and the list prices fit in an amount.
+spec fn is_valid_plan(tasks: [Task], features: [Feature]) -> Bool {
+  (every i, task in tasks {
+    every j in 0..i { tasks[j].name != task.name }
+  })
+    and (every i, feature in features {
+      every j in 0..i { features[j].name != feature.name }
+    })
+    and (every task in tasks { are_known(task.needs, tasks) })
+    and (every feature in features { are_known(feature.needs, tasks) })
+    and tasks.sum(task => Money(task.list_price)) <= max_amount
+}
+
+spec fn are_known(names: [Text], tasks: [Task]) -> Bool {
+  every name in names {
+    any task in tasks { task.name == name }
+  }
+}
+
 pub fn Plan.new(take tasks: List<Task>, take features: List<Feature>) -> Plan {
+  claim succeeds == is_valid_plan(old tasks, old features)
+  claim if succeeds {
+    result.tasks == old tasks and result.features == old features
+  }
+
   var task_numbers = Map<Text, Size>(), total: Money = 0
   for number, task in tasks {
+    invariant total == tasks[..number].sum(each => Money(each.list_price)) and total <= max_amount
+    invariant every i in 0..number { task_numbers.get(tasks[i].name) == i }
+    invariant every name, earlier in task_numbers {
+      earlier < number and tasks[earlier].name == name
+    }
+
     if task_numbers.has(task.name) { fail PlanError.repeated_task(task.name) }
     task_numbers[task.name] = number
     total += task.list_price
+    prove total <= tasks.sum(each => Money(each.list_price))
     if total > max_amount { fail PlanError.too_expensive }
   }
 
   var feature_numbers = Map<Text, Size>()
   for number, feature in features {
+    invariant every i in 0..number { feature_numbers.get(features[i].name) == i }
+    invariant every name, earlier in feature_numbers {
+      earlier < number and features[earlier].name == name
+    }
+
     if feature_numbers.has(feature.name) { fail PlanError.repeated_feature(feature.name) }
     feature_numbers[feature.name] = number
   }
@@ -63,10 +118,21 @@ fn numbers_of(names: [Text], task_numbers: Map<Text, Size>) -> List<Size> {
 }
 
 pub fn Plan.task_number(self, name: Str) -> Size {
+  claim succeeds == any task in @tasks { task.name == name }
+  claim if succeeds {
+    result < @tasks.size and every i, task in @tasks { (task.name == name) == (i == result) }
+  }
+
   @task_numbers.get(name) else fail PlanError.unknown_task(name)
 }
 
 pub fn Plan.feature_number(self, name: Str) -> Size {
+  claim succeeds == any feature in @features { feature.name == name }
+  claim if succeeds {
+    result < @features.size
+      and every i, feature in @features { (feature.name == name) == (i == result) }
+  }
+
   @feature_numbers.get(name) else fail PlanError.unknown_feature(name)
 }
 
