@@ -1,6 +1,6 @@
 // The charges for all of a project's tasks, and how a change of scope alters them.
 import ./discount { DiscountScope, Discounted, carried_discount }
-import ./line { Line }
+import ./line { Line, is_fair_report }
 import ./money { Amount, Money, Percent, split }
 import ./plan { Task }
 
@@ -69,9 +69,15 @@ pub fn Ledger.price(self) -> Money {
   @lines.sum(line => line.charge(@terms.cancellation_fee_percent))
 }
 
+// All that's built, and the fee on each task's unbuilt price, rounded down to a cent.
+pub spec fn Ledger.cents_to_stop(self) -> Int {
+  @lines.sum(line => line.built.units + line.unbuilt.units * @terms.cancellation_fee_percent / 100)
+}
+
 // What the project costs in all, if the client stops now.
 pub fn Ledger.stop_price(self) -> Money {
   claim @lines.sum(line => Money(line.built)) <= result <= @total()
+  claim result.units == @cents_to_stop()
 
   @lines.sum(line => line.charge_if_canceled(@terms.cancellation_fee_percent))
 }
@@ -80,6 +86,9 @@ pub fn Ledger.advance(edit self, task: Size, percent_done: Percent) {
   proved require task < @lines.size
   proved require @lines[task].is_in_scope(), percent_done >= @lines[task].percent_done
   claim @total() == (old self).total() and @scope() == (old self).scope()
+  claim @lines[task].percent_done == percent_done
+    and is_fair_report((old @lines)[task], @lines[task])
+  claim every i, line in @lines { i == task or identical(line, (old @lines)[i]) }
 
   @lines[task].advance(percent_done)
 }
@@ -149,6 +158,7 @@ pub fn Ledger.rescope(edit self, is_kept: [Bool], is_wanted: [Bool]) -> Repricin
   claim every i, line in @lines { is_fair_change((old @lines)[i], line) }
   claim result.old_price == (old self).total() and result.new_price() == @total()
   claim if is_only_dropping { @total() <= (old self).total() }
+  claim if not is_wanted.has(true) { @total().units == (old self).cents_to_stop() }
   claim result.discount == discount_granted(old @lines, @lines)
   claim if @terms.discount_covers is :bid_only { result.discount == 0 }
   claim if @terms.discount_covers is :swaps {

@@ -170,6 +170,8 @@ pub fn Plan.tasks_needed(self, has_feature: [Bool]) -> List<Bool> {
     if result[task] { @is_essential(task, has_feature) }
   }
 
+  claim if not has_feature.has(true) { not result.has(true) }
+
   var is_needed = List.filled(@tasks.size, false), pending = List<Size>()
   for feature, needs in @feature_needs {
     if has_feature[feature] { pending.extend(needs) }

@@ -78,7 +78,11 @@ pub fn Project.new(take plan: Plan, agreement: Agreement) -> Project {
 pub fn Project.price(self) -> Money { @schedule.price }
 
 // What the client has to pay to stop now. It's negative if they'd get money back.
-pub fn Project.due_on_stopping(self) -> Money { @schedule.balance_at(@ledger.stop_price()) }
+pub fn Project.due_on_stopping(self) -> Money {
+  claim (@schedule.paid - @schedule.refunded + result).units == @ledger.cents_to_stop()
+
+  @schedule.balance_at(@ledger.stop_price())
+}
 
 // Records how much of a task is done in all.
 pub fn Project.record_progress(edit self, task: Str, percent_done: Percent) {
@@ -121,6 +125,11 @@ pub fn Project.rescope(edit self, change: Change) -> Repricing {
   claim every task, line in @ledger.lines { is_fair_change((old self).ledger.lines[task], line) }
   claim @schedule.paid == old @schedule.paid and @schedule.refunded == old @schedule.refunded
   claim if change.add.is_empty() { @price() <= (old self).price() }
+
+  // Dropping every feature costs the same as stopping.
+  claim if succeeds and not @has_feature.has(true) {
+    @price().units == (old self).ledger.cents_to_stop()
+  }
 
   var is_kept = copy @has_feature
   for name in change.drop {

@@ -49,6 +49,7 @@ pub fn Statement.new(project: Project) -> Statement {
     == result.revised_price
   claim result.refund_due == 0 or (result.refund_due > 0 and total(result.milestones) == 0)
   claim result.tasks.sum(task => task.built) <= settlement <= result.revised_price
+  claim settlement.units == project.ledger.cents_to_stop()
 
   Statement {
     features: feature_entries(project),
