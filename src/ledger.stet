@@ -1,7 +1,7 @@
 // The charges for all of a project's tasks, and how a change of scope alters them.
 import ./discount { DiscountScope, Discounted, carried_discount }
 import ./line { Line, is_fair_report }
-import ./money { Amount, Money, Percent, split }
+import ./money { Amount, Money, Percent, is_fair_share, split }
 import ./plan { Task }
 
 pub data Terms {
@@ -31,12 +31,49 @@ pub NothingToPrice is Shown {
 }
 
 // There's one line for each task of the plan, so no task can be charged twice.
-pub type Ledger { pub readonly terms: Terms, pub readonly lines: List<Line>, bid: Discounted }
+pub type Ledger {
+  pub readonly terms: Terms,
+  pub readonly lines: List<Line>,
+  pub readonly bid: Discounted,
+}
+  // The terms, the bid's rate and the list prices are settled once, and no call changes them.
+  claim every method {
+    @terms == old @terms
+      and @bid == old @bid
+      and @lines.size == old @lines.size
+      and every i, line in @lines { line.list_price == (old @lines)[i].list_price }
+  }
+
+// What the flagged tasks list at.
+pub spec fn list_price_of(tasks: [Task], is_flagged: [Bool]) -> Money {
+  range_list(0, min(tasks.size, is_flagged.size)).sum(i => {
+    if is_flagged[i] { Money(tasks[i].list_price) } else { Money(0) }
+  })
+}
+
+// Whether this is the ledger of a bid that's just been made, in which each task has its share of
+// the price, to within a cent.
+pub spec fn Ledger.is_bid_for(self, tasks: [Task], price: Money) -> Bool {
+  @lines.size == tasks.size
+    and @bid.list_price == list_price_of(tasks, @scope())
+    and @bid.discount == max(@bid.list_price - price, 0)
+    and every i, line in @lines {
+      line.list_price == tasks[i].list_price
+        and line.percent_done == 0
+        and if line.is_in_scope() {
+          is_fair_share(line.unbuilt, price, line.list_price, @bid.list_price)
+        } else {
+          line.standing is :unordered
+        }
+    }
+}
 
 // Shares out the fixed price among the bid's tasks, in proportion to their list prices.
 pub fn Ledger.new(tasks: [Task], is_in_bid: [Bool], price: Amount, terms: Terms) -> Ledger {
   require is_in_bid.size == tasks.size
   claim if succeeds { result.total() == price and result.scope() == is_in_bid }
+  claim if succeeds { result.terms == terms and result.is_bid_for(tasks, price) }
+  claim succeeds == (list_price_of(tasks, is_in_bid) > 0)
 
   weights =
     List.filled_by(tasks.size, i => if is_in_bid[i] { Money(tasks[i].list_price) } else { 0 })

@@ -20,6 +20,11 @@ pub fn fraction_of(amount: Money, part: Int, whole: Int) -> Money {
   amount.mul_div(part, whole, :floor) else never
 }
 
+// Whether a share is less than a cent from `weight / whole` of the amount.
+pub spec fn is_fair_share(share: Money, amount: Money, weight: Money, whole: Money) -> Bool {
+  -whole.units < share.units * whole.units - amount.units * weight.units < whole.units
+}
+
 // Splits an amount in proportion to the weights, into shares that add up to it exactly.
 pub fn split(amount: Money, weights: [Money]) -> List<Money> {
   proved require amount >= 0, weights.all(weight => weight >= 0)
@@ -27,6 +32,10 @@ pub fn split(amount: Money, weights: [Money]) -> List<Money> {
   claim result.size == weights.size and result.sum() == amount
   claim every i, share in result {
     share >= 0 and if weights[i] == 0 { share == 0 }
+  }
+
+  claim if weights.sum() > 0 {
+    every i, share in result { is_fair_share(share, amount, weights[i], weights.sum()) }
   }
 
   claim if amount <= weights.sum() {

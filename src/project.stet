@@ -50,6 +50,14 @@ pub type Project {
 
   claim @schedule.price == @ledger.total()
 
+  // The ledger prices the plan's tasks, and no call changes the plan, the terms or the bid's rate.
+  claim every task, line in @ledger.lines { line.list_price == @plan.tasks[task].list_price }
+  claim every pub method {
+    identical(@plan, old @plan)
+      and @ledger.terms == old @ledger.terms
+      and @ledger.bid == old @ledger.bid
+  }
+
   // Nothing takes back work that's been built, or what it earned.
   claim every pub method {
     every task, line in (old self).ledger.lines {
@@ -60,6 +68,11 @@ pub type Project {
 
 pub fn Project.new(take plan: Plan, agreement: Agreement) -> Project {
   claim if succeeds { result.price() == agreement.price }
+  claim if succeeds {
+    identical(result.plan, old plan) and result.ledger.terms == agreement.terms
+  }
+
+  claim if succeeds { result.ledger.is_bid_for(result.plan.tasks, agreement.price) }
 
   var has_feature = List.filled(plan.features.size, false)
   for name in agreement.features { has_feature[plan.feature_number(name)] = true }
