@@ -26,6 +26,34 @@ fn Discounted.extended_to(self, list_price: Money) -> Money {
   fraction_of(list_price, @discount.units, @list_price.units)
 }
 
+// The discount that the agreement allows on new work that lists at `new_list`, when it replaces
+// work that listed at `canceled_list` and had `given_up` off. All of these are in cents.
+pub spec fn allowed_cents(
+  scope: DiscountScope,
+  bid: Discounted,
+  canceled_list: Int,
+  given_up: Int,
+  new_list: Int,
+) -> Int {
+  swapped = if canceled_list > 0 {
+    given_up * min(new_list, canceled_list) / canceled_list
+  } else {
+    0
+  }
+
+  at_bid_rate = if bid.list_price > 0 {
+    new_list * bid.discount.units / bid.list_price.units
+  } else {
+    0
+  }
+
+  match scope {
+    :bid_only => 0
+    :swaps => swapped
+    :all_work => max(at_bid_rate, swapped)
+  }
+}
+
 // Returns the discount on new work with this list price, which replaces the `canceled` work.
 pub fn carried_discount(
   scope: DiscountScope,
@@ -35,6 +63,13 @@ pub fn carried_discount(
 ) -> Money {
   require list_price >= 0
   claim 0 <= result <= list_price
+  claim result.units == allowed_cents(
+    scope, bid, canceled.list_price.units, canceled.discount.units, list_price.units,
+  )
+
+  // New work never beats the bid's rate, except by taking over a discount that was given up.
+  claim result <= canceled.discount
+    or result.units * bid.list_price.units <= list_price.units * bid.discount.units
   claim if scope is :bid_only or (bid.discount == 0 and canceled.discount == 0) { result == 0 }
   claim if scope is :swaps {
     result <= canceled.discount

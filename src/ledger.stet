@@ -1,5 +1,5 @@
 // The charges for all of a project's tasks, and how a change of scope alters them.
-import ./discount { DiscountScope, Discounted, carried_discount }
+import ./discount { DiscountScope, Discounted, allowed_cents, carried_discount }
 import ./line { Line, is_fair_report }
 import ./money { Amount, Money, Percent, is_fair_share, split }
 import ./plan { Task }
@@ -137,10 +137,44 @@ spec fn discount_given_up(lines: [Line], is_wanted: [Bool]) -> Money {
   })
 }
 
+// The list price of the unbuilt work that a change to this scope cancels.
+spec fn list_price_canceled(lines: [Line], is_wanted: [Bool]) -> Money {
+  range_list(0, min(lines.size, is_wanted.size)).sum(i => {
+    if lines[i].is_in_scope() and not is_wanted[i] {
+      lines[i].unbuilt_list_price()
+    } else {
+      Money(0)
+    }
+  })
+}
+
+// The list price of the unbuilt work that a change to this scope orders.
+spec fn list_price_ordered(lines: [Line], is_wanted: [Bool]) -> Money {
+  range_list(0, min(lines.size, is_wanted.size)).sum(i => {
+    if is_wanted[i] and not lines[i].is_in_scope() {
+      lines[i].unbuilt_list_price()
+    } else {
+      Money(0)
+    }
+  })
+}
+
+// The discount that the agreement allows on a change to this scope, in cents.
+spec fn Ledger.allowed_discount(self, is_wanted: [Bool]) -> Int {
+  allowed_cents(
+    @terms.discount_covers,
+    @bid,
+    list_price_canceled(@lines, is_wanted).units,
+    discount_given_up(@lines, is_wanted).units,
+    list_price_ordered(@lines, is_wanted).units,
+  )
+}
+
 // The unbuilt work that a change to this scope would cancel.
 fn Ledger.canceled_work(self, is_wanted: [Bool]) -> Discounted {
   require is_wanted.size == @lines.size
   claim result.discount == discount_given_up(@lines, is_wanted)
+  claim result.list_price == list_price_canceled(@lines, is_wanted)
 
   var list_price: Money = 0, discount: Money = 0
   for i, line in @lines {
@@ -158,6 +192,15 @@ fn Ledger.discount_shares(self, is_wanted: [Bool]) -> List<Money> {
   claim result.size == @lines.size and result.all(share => share >= 0)
   claim if @terms.discount_covers is :bid_only { result.sum() == 0 }
   claim if @terms.discount_covers is :swaps { result.sum() <= discount_given_up(@lines, is_wanted) }
+  claim result.sum().units == @allowed_discount(is_wanted)
+  claim every i, share in result {
+    share
+      <= if is_wanted[i] and not @lines[i].is_in_scope() {
+        @lines[i].unbuilt_list_price()
+      } else {
+        0
+      }
+  }
 
   weights = List.filled_by(@lines.size, i => {
     if is_wanted[i] and not @lines[i].is_in_scope() { @lines[i].unbuilt_list_price() } else { 0 }
@@ -185,6 +228,18 @@ spec fn discount_granted(before: [Line], after: [Line]) -> Money {
   })
 }
 
+// Whether a change gave no more discount than the agreement allows, and gave all of that unless it
+// brought back canceled work, which never comes back cheaper.
+pub spec fn is_agreed_discount(before: Ledger, after: Ledger) -> Bool {
+  granted = discount_granted(before.lines, after.lines).units
+  allowed = before.allowed_discount(after.scope())
+  granted <= allowed and (granted == allowed or brings_back(before.lines, after.scope()))
+}
+
+spec fn brings_back(lines: [Line], is_wanted: [Bool]) -> Bool {
+  any i in 0..min(lines.size, is_wanted.size) { is_wanted[i] and lines[i].standing is :canceled }
+}
+
 // Changes the scope to the tasks that are flagged in `is_wanted`. `is_kept` flags those of them
 // that are needed by features that were there before the change.
 pub fn Ledger.rescope(edit self, is_kept: [Bool], is_wanted: [Bool]) -> Repricing {
@@ -197,6 +252,7 @@ pub fn Ledger.rescope(edit self, is_kept: [Bool], is_wanted: [Bool]) -> Repricin
   claim if is_only_dropping { @total() <= (old self).total() }
   claim if not is_wanted.has(true) { @total().units == (old self).cents_to_stop() }
   claim result.discount == discount_granted(old @lines, @lines)
+  claim is_agreed_discount(old self, self)
   claim if @terms.discount_covers is :bid_only { result.discount == 0 }
   claim if @terms.discount_covers is :swaps {
     result.discount <= discount_given_up(old @lines, is_wanted)
@@ -210,6 +266,7 @@ pub fn Ledger.rescope(edit self, is_kept: [Bool], is_wanted: [Bool]) -> Repricin
     invariant if is_only_dropping { repricing.new_price() <= repricing.old_price }
     invariant repricing.discount == discount_granted((old @lines)[..i], @lines)
     invariant 0 <= repricing.discount <= discounts[..i].sum()
+    invariant repricing.discount == discounts[..i].sum() or brings_back(old @lines, is_wanted)
 
     edit line = @lines[i]
     if line.is_in_scope() and not is_wanted[i] {

@@ -58,9 +58,15 @@ pub fn Line.unbuilt_list_price(self) -> Money {
 }
 
 // How far below that the client would pay for it.
-pub fn Line.unbuilt_discount(self) -> Money { max(@unbuilt_list_price() - @unbuilt, 0) }
+pub fn Line.unbuilt_discount(self) -> Money {
+  claim result >= 0 and @unbuilt + result == max(@unbuilt_list_price(), @unbuilt)
+
+  max(@unbuilt_list_price() - @unbuilt, 0)
+}
 
 pub fn Line.cancellation_fee(self, fee_percent: Percent) -> Money {
+  claim result.units == @unbuilt.units * fee_percent / 100
+
   fraction_of(@unbuilt, fee_percent, 100)
 }
 
@@ -147,6 +153,7 @@ pub fn Line.hand_over(edit self) {
 // cheaper than it was, or the client could cut its price by dropping it and asking for it again.
 pub fn Line.quote(self) -> Money {
   claim if @standing is :unordered { result == @list_price }
+  claim result == @unbuilt + @unbuilt_discount()
 
   max(@unbuilt_list_price(), @unbuilt)
 }

@@ -1,6 +1,6 @@
 // A fixed-price project, from its bid through each report, payment and change of scope. This is the
 // library's main module. A call that fails leaves the project as it was.
-import ./ledger { Ledger, Repricing, Terms, is_fair_change }
+import ./ledger { Ledger, Repricing, Terms, is_agreed_discount, is_fair_change }
 import ./money { Amount, Money, Percent }
 import ./plan { Plan }
 import ./schedule { Milestone, Schedule }
@@ -136,6 +136,7 @@ pub fn Project.rescope(edit self, change: Change) -> Repricing {
   }
 
   claim every task, line in @ledger.lines { is_fair_change((old self).ledger.lines[task], line) }
+  claim if succeeds { is_agreed_discount(old @ledger, @ledger) }
   claim @schedule.paid == old @schedule.paid and @schedule.refunded == old @schedule.refunded
   claim if change.add.is_empty() { @price() <= (old self).price() }
 
