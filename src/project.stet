@@ -1,7 +1,8 @@
 // A fixed-price project, from its bid through each report, payment and change of scope. This is the
 // library's main module. A call that fails leaves the project as it was.
 import ./ledger { Ledger, Repricing, Terms, is_agreed_discount, is_fair_change }
-import ./money { Amount, Money, Percent }
+import ./line { is_fair_report }
+import ./money { Amount, Money, Percent, max_amount }
 import ./plan { Plan }
 import ./schedule { Milestone, Schedule }
 
@@ -41,6 +42,9 @@ pub type Project {
   pub readonly schedule: Schedule,
 }
   claim @has_feature.size == @plan.features.size and @had_feature.size == @plan.features.size
+  claim every feature, is_included in @has_feature {
+    if is_included { @had_feature[feature] }
+  }
 
   // Every task that a remaining feature needs is being charged for, and no other is.
   claim @plan.covers(@ledger.scope(), @has_feature)
@@ -58,6 +62,13 @@ pub type Project {
       and @ledger.bid == old @ledger.bid
   }
 
+  // A feature that has been in the project is never forgotten.
+  claim every pub method {
+    every feature, was_included in old @had_feature {
+      if was_included { @had_feature[feature] }
+    }
+  }
+
   // Nothing takes back work that's been built, or what it earned.
   claim every pub method {
     every task, line in (old self).ledger.lines {
@@ -66,6 +77,16 @@ pub type Project {
     }
   }
 
+// Whether the plan offers a feature with this name.
+spec fn offers(plan: Plan, name: Str) -> Bool {
+  any feature in plan.features { feature.name == name }
+}
+
+// Whether a feature with this name is in the project now.
+pub spec fn Project.includes(self, name: Str) -> Bool {
+  any i, feature in @plan.features { feature.name == name and @has_feature[i] }
+}
+
 pub fn Project.new(take plan: Plan, agreement: Agreement) -> Project {
   claim if succeeds { result.price() == agreement.price }
   claim if succeeds {
@@ -73,6 +94,13 @@ pub fn Project.new(take plan: Plan, agreement: Agreement) -> Project {
   }
 
   claim if succeeds { result.ledger.is_bid_for(result.plan.tasks, agreement.price) }
+  claim if succeeds {
+    result.had_feature == result.has_feature and every i, feature in result.plan.features {
+      result.has_feature[i] == agreement.features.has(feature.name)
+    }
+  }
+
+  claim if succeeds { result.schedule.paid == 0 and result.schedule.refunded == 0 }
 
   var has_feature = List.filled(plan.features.size, false)
   for name in agreement.features { has_feature[plan.feature_number(name)] = true }
@@ -102,6 +130,23 @@ pub fn Project.record_progress(edit self, task: Str, percent_done: Percent) {
   claim if fails { identical(self, old self) }
   claim @price() == (old self).price()
 
+  // It's accepted if it repeats what's known, or moves a task of the project forward.
+  claim succeeds == any i, line in old @ledger.lines {
+    @plan.tasks[i].name == task
+      and (percent_done == line.percent_done
+        or (percent_done > line.percent_done and line.is_in_scope()))
+  }
+
+  // It changes the task that it names, and nothing else.
+  claim identical(self, Project { ..old self, ledger: @ledger })
+  claim every i, line in @ledger.lines {
+    if succeeds and @plan.tasks[i].name == task {
+      line.percent_done == percent_done and is_fair_report((old @ledger.lines)[i], line)
+    } else {
+      identical(line, (old @ledger.lines)[i])
+    }
+  }
+
   number = @plan.task_number(task)
   line = @ledger.lines[number]
   if percent_done == line.percent_done { return }
@@ -115,6 +160,9 @@ pub fn Project.record_payment(edit self, amount: Amount) {
   claim if fails { identical(self, old self) }
   claim if succeeds { @schedule.paid == old @schedule.paid + amount }
   claim @price() == (old self).price()
+  claim succeeds == (old @schedule.paid + amount <= max_amount)
+  claim identical(self, Project { ..old self, schedule: @schedule })
+  claim @schedule.refunded == old @schedule.refunded
 
   @schedule.pay(amount)
 }
@@ -124,6 +172,9 @@ pub fn Project.record_refund(edit self, amount: Amount) {
   claim if fails { identical(self, old self) }
   claim if succeeds { @schedule.refunded == old @schedule.refunded + amount }
   claim @price() == (old self).price()
+  claim succeeds == (amount == 0 or @schedule.paid - old @schedule.refunded - amount >= @price())
+  claim identical(self, Project { ..old self, schedule: @schedule })
+  claim @schedule.paid == old @schedule.paid
 
   @schedule.refund(amount)
 }
@@ -131,6 +182,19 @@ pub fn Project.record_refund(edit self, amount: Amount) {
 // Drops and adds features, and reprices the project. To quote a change, make it on a copy.
 pub fn Project.rescope(edit self, change: Change) -> Repricing {
   claim if fails { identical(self, old self) }
+
+  // It's accepted if it drops what's there and adds what isn't, and then it does just that.
+  claim succeeds
+    == ((every name in change.drop { (old self).includes(name) })
+      and every name in change.add { offers(@plan, name) and not (old self).includes(name) })
+  claim if succeeds {
+    every i, feature in @plan.features {
+      is_added = change.add.has(feature.name)
+      @has_feature[i] == (is_added or ((old @has_feature)[i] and not change.drop.has(feature.name)))
+        and @had_feature[i] == (is_added or (old @had_feature)[i])
+    }
+  }
+
   claim if succeeds {
     result.old_price == (old self).price() and result.new_price() == @price()
   }

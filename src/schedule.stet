@@ -60,6 +60,7 @@ pub fn Schedule.refund_due(self) -> Money {
 
 // A payment settles the earliest milestones first. Whatever is left over is due back as a refund.
 pub fn Schedule.pay(edit self, amount: Amount) {
+  claim fails == (old @paid + amount > max_amount)
   claim if fails { identical(self, old self) } else { @paid == old @paid + amount }
   claim @price == old @price and @refunded == old @refunded
 
