@@ -4,7 +4,7 @@ import ./ledger { Ledger, Repricing, Terms, is_agreed_discount, is_fair_change }
 import ./line { is_fair_report }
 import ./money { Amount, Money, Percent, max_amount }
 import ./plan { Plan }
-import ./schedule { Milestone, Schedule }
+import ./schedule { Milestone, Schedule, is_paid_in_order, is_spread_over, not_for }
 
 // The original bid. Its price may be below its tasks' list prices, or above them.
 pub data Agreement {
@@ -54,6 +54,11 @@ pub type Project {
 
   claim @schedule.price == @ledger.total()
 
+  // No payment is ever due for a feature that has gone.
+  claim every milestone in @schedule.milestones {
+    if milestone.feature is some(name) { includes(@plan, @has_feature, name) }
+  }
+
   // The ledger prices the plan's tasks, and no call changes the plan, the terms or the bid's rate.
   claim every task, line in @ledger.lines { line.list_price == @plan.tasks[task].list_price }
   claim every pub method {
@@ -82,9 +87,11 @@ spec fn offers(plan: Plan, name: Str) -> Bool {
   any feature in plan.features { feature.name == name }
 }
 
-// Whether a feature with this name is in the project now.
-pub spec fn Project.includes(self, name: Str) -> Bool {
-  any i, feature in @plan.features { feature.name == name and @has_feature[i] }
+// Whether a feature with this name is flagged.
+spec fn includes(plan: Plan, has_feature: [Bool], name: Str) -> Bool {
+  any i in 0..min(plan.features.size, has_feature.size) {
+    plan.features[i].name == name and has_feature[i]
+  }
 }
 
 pub fn Project.new(take plan: Plan, agreement: Agreement) -> Project {
@@ -101,6 +108,9 @@ pub fn Project.new(take plan: Plan, agreement: Agreement) -> Project {
   }
 
   claim if succeeds { result.schedule.paid == 0 and result.schedule.refunded == 0 }
+  claim if succeeds {
+    result.schedule.milestones == agreement.milestones.filter(milestone => milestone.amount > 0)
+  }
 
   var has_feature = List.filled(plan.features.size, false)
   for name in agreement.features { has_feature[plan.feature_number(name)] = true }
@@ -163,6 +173,7 @@ pub fn Project.record_payment(edit self, amount: Amount) {
   claim succeeds == (old @schedule.paid + amount <= max_amount)
   claim identical(self, Project { ..old self, schedule: @schedule })
   claim @schedule.refunded == old @schedule.refunded
+  claim is_paid_in_order(old @schedule.milestones, @schedule.milestones)
 
   @schedule.pay(amount)
 }
@@ -174,7 +185,7 @@ pub fn Project.record_refund(edit self, amount: Amount) {
   claim @price() == (old self).price()
   claim succeeds == (amount == 0 or @schedule.paid - old @schedule.refunded - amount >= @price())
   claim identical(self, Project { ..old self, schedule: @schedule })
-  claim @schedule.paid == old @schedule.paid
+  claim @schedule.paid == old @schedule.paid and @schedule.milestones == old @schedule.milestones
 
   @schedule.refund(amount)
 }
@@ -185,8 +196,11 @@ pub fn Project.rescope(edit self, change: Change) -> Repricing {
 
   // It's accepted if it drops what's there and adds what isn't, and then it does just that.
   claim succeeds
-    == ((every name in change.drop { (old self).includes(name) })
-      and every name in change.add { offers(@plan, name) and not (old self).includes(name) })
+    == ((every name in change.drop { includes(@plan, old @has_feature, name) })
+      and every name in change.add {
+        offers(@plan, name) and not includes(@plan, old @has_feature, name)
+      })
+
   claim if succeeds {
     every i, feature in @plan.features {
       is_added = change.add.has(feature.name)
@@ -202,6 +216,10 @@ pub fn Project.rescope(edit self, change: Change) -> Repricing {
   claim every task, line in @ledger.lines { is_fair_change((old self).ledger.lines[task], line) }
   claim if succeeds { is_agreed_discount(old @ledger, @ledger) }
   claim @schedule.paid == old @schedule.paid and @schedule.refunded == old @schedule.refunded
+  claim if succeeds {
+    is_spread_over(not_for(Set.of(change.drop), old @schedule.milestones), @schedule.milestones)
+  }
+
   claim if change.add.is_empty() { @price() <= (old self).price() }
 
   // Dropping every feature costs the same as stopping.

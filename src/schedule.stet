@@ -1,5 +1,5 @@
 // What has been paid, and the milestones at which the rest falls due.
-import ./money { Amount, Money, max_amount, split }
+import ./money { Amount, Money, is_fair_share, max_amount, split }
 
 pub type Due = Money where it >= 0
 
@@ -26,14 +26,59 @@ pub type Schedule {
 }
   claim @refunded <= @paid
   claim total(@milestones) == max(@price - (@paid - @refunded), 0)
+  claim every milestone in @milestones { milestone.amount > 0 }
 
 pub spec fn total(milestones: [Milestone]) -> Money {
   milestones.sum(milestone => Money(milestone.amount))
 }
 
+spec fn is_same_milestone(a: Milestone, b: Milestone) -> Bool {
+  a.name == b.name and a.feature == b.feature
+}
+
+// Whether the last of the milestones remain, and only the first of those has been partly paid.
+pub spec fn is_paid_in_order(before: [Milestone], after: [Milestone]) -> Bool {
+  after.size <= before.size and every i, milestone in after {
+    was = before[before.size - after.size + i]
+    is_same_milestone(milestone, was)
+      and if i == 0 { milestone.amount <= was.amount } else { milestone.amount == was.amount }
+  }
+}
+
+// Whether each new milestone is an old one, with its proportion of what's owed to within a cent. If
+// nothing was due before, it's the balance.
+pub spec fn is_spread_over(before: [Milestone], after: [Milestone]) -> Bool {
+  every milestone in after {
+    if total(before) == 0 {
+      after.size == 1 and milestone.name == "Balance" and milestone.feature is none
+    } else {
+      is_share_of(before, total(after), milestone)
+    }
+  }
+}
+
+spec fn is_share_of(before: [Milestone], owed: Money, milestone: Milestone) -> Bool {
+  any was in before {
+    is_same_milestone(milestone, was)
+      and is_fair_share(milestone.amount, owed, was.amount, total(before))
+  }
+}
+
+// The milestones that aren't for any of these features.
+pub spec fn not_for(features: Set<Text>, milestones: [Milestone]) -> [Milestone] {
+  milestones.filter(milestone => if milestone.feature is some(name) {
+    not features.has(name)
+  } else {
+    true
+  })
+}
+
 pub fn Schedule.new(price: Amount, take milestones: List<Milestone>) -> Schedule {
   claim succeeds == (total(old milestones) == price)
   claim if succeeds { result.price == price and result.paid == 0 }
+  claim if succeeds {
+    result.milestones == (old milestones).filter(milestone => milestone.amount > 0)
+  }
 
   var left: Money = price
   for milestone in milestones {
@@ -61,6 +106,7 @@ pub fn Schedule.refund_due(self) -> Money {
 // A payment settles the earliest milestones first. Whatever is left over is due back as a refund.
 pub fn Schedule.pay(edit self, amount: Amount) {
   claim fails == (old @paid + amount > max_amount)
+  claim is_paid_in_order(old @milestones, @milestones)
   claim if fails { identical(self, old self) } else { @paid == old @paid + amount }
   claim @price == old @price and @refunded == old @refunded
 
@@ -69,11 +115,14 @@ pub fn Schedule.pay(edit self, amount: Amount) {
 }
 
 fn unpaid_after(payment: Amount, milestones: [Milestone]) -> List<Milestone> {
+  proved require milestones.all(milestone => milestone.amount > 0)
   claim total(result) == max(total(milestones) - payment, 0)
+  claim is_paid_in_order(milestones, result) and result.all(milestone => milestone.amount > 0)
 
   var left: Money = payment, unpaid = List<Milestone>()
   for i, milestone in milestones {
     invariant left == max(payment - total(milestones[..i]), 0)
+    invariant is_paid_in_order(milestones[..i], unpaid) and (unpaid.is_empty() or left == 0)
 
     part = min(left, milestone.amount)
     left -= part
@@ -89,6 +138,7 @@ pub fn Schedule.refund(edit self, amount: Amount) {
   claim fails == (amount > (old self).refund_due())
   claim if fails { identical(self, old self) } else { @refunded == old @refunded + amount }
   claim @price == old @price and @paid == old @paid
+  claim @milestones == old @milestones
 
   if amount > @refund_due() { fail ScheduleError.refund_not_due(@refund_due()) }
   @refunded += amount
@@ -98,6 +148,7 @@ pub fn Schedule.refund(edit self, amount: Amount) {
 // If none remains, it's due in a new one.
 pub fn Schedule.reprice(edit self, price: Due, dropped_features: Set<Text>) {
   claim @price == price and @paid == old @paid and @refunded == old @refunded
+  claim is_spread_over(not_for(dropped_features, old @milestones), @milestones)
 
   owed = max(@balance_at(price), 0)
   remaining = @milestones.filter(milestone => {
@@ -110,13 +161,18 @@ pub fn Schedule.reprice(edit self, price: Due, dropped_features: Set<Text>) {
 
 fn spread(owed: Due, milestones: [Milestone]) -> List<Milestone> {
   claim total(result) == owed
+  claim is_spread_over(milestones, result) and result.all(milestone => milestone.amount > 0)
 
   if owed == 0 { return [] }
   weights = milestones.map(milestone => Money(milestone.amount))
   if weights.sum() == 0 { return [Milestone { name: "Balance", amount: owed }] }
 
   var resized = List<Milestone>()
+  prove weights.sum() == total(milestones)
   for i, share in split(owed, weights) {
+    invariant every milestone in resized { is_share_of(milestones, owed, milestone) }
+
+    prove is_fair_share(share, owed, milestones[i].amount, total(milestones))
     if share > 0 { resized.push(Milestone { ..milestones[i], amount: share }) }
   }
 

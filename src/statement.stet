@@ -47,6 +47,7 @@ pub fn Statement.new(project: Project) -> Statement {
   claim result.paid == project.schedule.paid and result.refunded == project.schedule.refunded
   claim result.paid + total(result.milestones) - result.refunded - result.refund_due
     == result.revised_price
+  claim result.milestones == project.schedule.milestones
   claim result.refund_due == 0 or (result.refund_due > 0 and total(result.milestones) == 0)
   claim result.tasks.sum(task => task.built) <= settlement <= result.revised_price
   claim settlement.units == project.ledger.cents_to_stop()
