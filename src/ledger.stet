@@ -4,6 +4,8 @@ import ./line { Line, is_fair_report }
 import ./money { Amount, Money, Percent, is_fair_share, split }
 import ./plan { Task }
 
+part proofs/ledger
+
 pub data Terms {
   // The share of a canceled task's unbuilt price that the client still pays.
   cancellation_fee_percent: Percent,
@@ -130,33 +132,28 @@ pub fn Ledger.advance(edit self, task: Size, percent_done: Percent) {
   @lines[task].advance(percent_done)
 }
 
+// Adds up a figure for each task that a change to this scope cancels.
+spec fn sum_canceled(lines: [Line], is_wanted: [Bool], figure: fn(Line) -> Money) -> Money {
+  range_list(0, min(lines.size, is_wanted.size)).sum(i => {
+    if lines[i].is_in_scope() and not is_wanted[i] { figure(lines[i]) } else { Money(0) }
+  })
+}
+
+// Adds up a figure for each task that a change to this scope orders.
+spec fn sum_ordered(lines: [Line], is_wanted: [Bool], figure: fn(Line) -> Money) -> Money {
+  range_list(0, min(lines.size, is_wanted.size)).sum(i => {
+    if is_wanted[i] and not lines[i].is_in_scope() { figure(lines[i]) } else { Money(0) }
+  })
+}
+
 // The discount on the unbuilt work that a change to this scope cancels.
 spec fn discount_given_up(lines: [Line], is_wanted: [Bool]) -> Money {
-  range_list(0, min(lines.size, is_wanted.size)).sum(i => {
-    if lines[i].is_in_scope() and not is_wanted[i] { lines[i].unbuilt_discount() } else { Money(0) }
-  })
+  sum_canceled(lines, is_wanted, line => line.unbuilt_discount())
 }
 
-// The list price of the unbuilt work that a change to this scope cancels.
+// The list price of that work.
 spec fn list_price_canceled(lines: [Line], is_wanted: [Bool]) -> Money {
-  range_list(0, min(lines.size, is_wanted.size)).sum(i => {
-    if lines[i].is_in_scope() and not is_wanted[i] {
-      lines[i].unbuilt_list_price()
-    } else {
-      Money(0)
-    }
-  })
-}
-
-// The list price of the unbuilt work that a change to this scope orders.
-spec fn list_price_ordered(lines: [Line], is_wanted: [Bool]) -> Money {
-  range_list(0, min(lines.size, is_wanted.size)).sum(i => {
-    if is_wanted[i] and not lines[i].is_in_scope() {
-      lines[i].unbuilt_list_price()
-    } else {
-      Money(0)
-    }
-  })
+  sum_canceled(lines, is_wanted, line => line.unbuilt_list_price())
 }
 
 // The discount that the agreement allows on a change to this scope, in cents.
@@ -166,7 +163,7 @@ spec fn Ledger.allowed_discount(self, is_wanted: [Bool]) -> Int {
     @bid,
     list_price_canceled(@lines, is_wanted).units,
     discount_given_up(@lines, is_wanted).units,
-    list_price_ordered(@lines, is_wanted).units,
+    sum_ordered(@lines, is_wanted, line => line.unbuilt_list_price()).units,
   )
 }
 
@@ -240,19 +237,36 @@ spec fn brings_back(lines: [Line], is_wanted: [Bool]) -> Bool {
   any i in 0..min(lines.size, is_wanted.size) { is_wanted[i] and lines[i].standing is :canceled }
 }
 
+// Whether the credit, the fees and the new work are the totals for a change to this scope.
+pub spec fn Repricing.itemizes(
+  self,
+  lines: [Line],
+  is_wanted: [Bool],
+  fee_percent: Percent,
+) -> Bool {
+  @credit == sum_canceled(lines, is_wanted, line => Money(line.unbuilt))
+    and @cancellation_fee
+      == sum_canceled(lines, is_wanted, line => line.cancellation_fee(fee_percent))
+    and @new_work == sum_ordered(lines, is_wanted, line => line.quote())
+    and @fee_waived == sum_ordered(lines, is_wanted, line => line.cancellation_fee(fee_percent))
+}
+
 // Changes the scope to the tasks that are flagged in `is_wanted`. `is_kept` flags those of them
 // that are needed by features that were there before the change.
 pub fn Ledger.rescope(edit self, is_kept: [Bool], is_wanted: [Bool]) -> Repricing {
   require is_kept.size == @lines.size, is_wanted.size == @lines.size
   spec is_only_dropping = every i, line in old @lines { line.is_in_scope() or not is_wanted[i] }
+  spec is_only_adding = every i, line in old @lines { is_wanted[i] or not line.is_in_scope() }
 
   claim @scope() == is_wanted and @terms == old @terms
   claim every i, line in @lines { is_fair_change((old @lines)[i], line) }
   claim result.old_price == (old self).total() and result.new_price() == @total()
   claim if is_only_dropping { @total() <= (old self).total() }
+  claim if is_only_adding { @total() >= (old self).total() }
   claim if not is_wanted.has(true) { @total().units == (old self).cents_to_stop() }
   claim result.discount == discount_granted(old @lines, @lines)
   claim is_agreed_discount(old self, self)
+  claim result.itemizes(old @lines, is_wanted, @terms.cancellation_fee_percent)
   claim if @terms.discount_covers is :bid_only { result.discount == 0 }
   claim if @terms.discount_covers is :swaps {
     result.discount <= discount_given_up(old @lines, is_wanted)
@@ -264,25 +278,84 @@ pub fn Ledger.rescope(edit self, is_kept: [Bool], is_wanted: [Bool]) -> Repricin
   for i in 0..@lines.size {
     invariant repricing.new_price() == @lines.sum(line => line.charge(fee_percent))
     invariant if is_only_dropping { repricing.new_price() <= repricing.old_price }
+    invariant if is_only_adding { repricing.new_price() >= repricing.old_price }
+    invariant every j in i..@lines.size { identical(@lines[j], (old @lines)[j]) }
+    invariant every j in 0..i {
+      @lines[j].is_in_scope() == is_wanted[j] and is_fair_change((old @lines)[j], @lines[j])
+    }
+
+    invariant repricing.itemizes(old @lines, is_wanted[..i], fee_percent)
     invariant repricing.discount == discount_granted((old @lines)[..i], @lines)
     invariant 0 <= repricing.discount <= discounts[..i].sum()
     invariant repricing.discount == discounts[..i].sum() or brings_back(old @lines, is_wanted)
 
-    edit line = @lines[i]
-    if line.is_in_scope() and not is_wanted[i] {
-      repricing.credit += line.unbuilt
-      repricing.cancellation_fee += line.cancellation_fee(fee_percent)
-      line.cancel()
-    } else if is_wanted[i] and not line.is_in_scope() {
-      repricing.fee_waived += line.cancellation_fee(fee_percent)
-      quote = line.quote()
-      line.order(discounts[i])
-      repricing.new_work += quote
-      repricing.discount += quote - line.unbuilt
-    } else if is_wanted[i] and not is_kept[i] {
-      line.hand_over()
-    }
+    spec so_far = repricing
+    spec lines_so_far = @lines
+    rescope_line(
+      edit @lines[i],
+      is_kept[i],
+      is_wanted[i],
+      discounts[i],
+      fee_percent,
+      edit repricing,
+    )
+    proof itemizes_one_more(so_far, repricing, old @lines, is_wanted, i, fee_percent)
+    proof grants_one_more(old @lines, lines_so_far, @lines, i)
   }
 
   repricing
+}
+
+// Whether this task's figures have been added to a repricing.
+spec fn adds_figures(
+  before: Repricing,
+  after: Repricing,
+  line: Line,
+  is_wanted: Bool,
+  fee_percent: Percent,
+) -> Bool {
+  is_canceled = line.is_in_scope() and not is_wanted
+  is_ordered = is_wanted and not line.is_in_scope()
+  fee = line.cancellation_fee(fee_percent)
+  after.old_price == before.old_price
+    and after.credit - before.credit == (if is_canceled { Money(line.unbuilt) } else { 0 })
+    and after.cancellation_fee - before.cancellation_fee == (if is_canceled { fee } else { 0 })
+    and after.new_work - before.new_work == (if is_ordered { line.quote() } else { 0 })
+    and after.fee_waived - before.fee_waived == (if is_ordered { fee } else { 0 })
+}
+
+// Changes one task's place in the scope, and adds its figures to the repricing.
+fn rescope_line(
+  edit line: Line,
+  is_kept: Bool,
+  is_wanted: Bool,
+  discount: Money,
+  fee_percent: Percent,
+  edit repricing: Repricing,
+) {
+  proved require discount >= 0
+  spec is_ordered = is_wanted and not (old line).is_in_scope()
+
+  claim line.is_in_scope() == is_wanted and is_fair_change(old line, line)
+  claim adds_figures(old repricing, repricing, old line, is_wanted, fee_percent)
+  claim repricing.discount - old repricing.discount
+    == if is_ordered { (old line).quote() - line.unbuilt } else { 0 }
+  claim 0 <= repricing.discount - old repricing.discount <= discount
+  claim if is_ordered and old line.standing is :unordered {
+    repricing.discount - old repricing.discount == min(discount, line.list_price)
+  }
+
+  if line.is_in_scope() and not is_wanted {
+    repricing.credit += line.unbuilt
+    repricing.cancellation_fee += line.cancellation_fee(fee_percent)
+    line.cancel()
+  } else if is_wanted and not line.is_in_scope() {
+    repricing.fee_waived += line.cancellation_fee(fee_percent)
+    quote = line.quote()
+    line.order(discount)
+    repricing.new_work += quote
+    repricing.discount += quote - line.unbuilt
+  } else if is_wanted and not is_kept {
+    line.hand_over()
+  }
 }

@@ -215,12 +215,17 @@ pub fn Project.rescope(edit self, change: Change) -> Repricing {
 
   claim every task, line in @ledger.lines { is_fair_change((old self).ledger.lines[task], line) }
   claim if succeeds { is_agreed_discount(old @ledger, @ledger) }
+  claim if succeeds {
+    result.itemizes(old @ledger.lines, @ledger.scope(), @ledger.terms.cancellation_fee_percent)
+  }
+
   claim @schedule.paid == old @schedule.paid and @schedule.refunded == old @schedule.refunded
   claim if succeeds {
     is_spread_over(not_for(Set.of(change.drop), old @schedule.milestones), @schedule.milestones)
   }
 
   claim if change.add.is_empty() { @price() <= (old self).price() }
+  claim if change.drop.is_empty() { @price() >= (old self).price() }
 
   // Dropping every feature costs the same as stopping.
   claim if succeeds and not @has_feature.has(true) {
@@ -242,7 +247,9 @@ pub fn Project.rescope(edit self, change: Change) -> Repricing {
   }
 
   prove if change.add.is_empty() { @plan.covers(@ledger.scope(), is_wanted) }
-  repricing = @ledger.rescope(@plan.tasks_needed(is_kept), @plan.tasks_needed(is_wanted))
+  wanted_tasks = @plan.tasks_needed(is_wanted)
+  prove if change.drop.is_empty() { @plan.covers(wanted_tasks, @has_feature) }
+  repricing = @ledger.rescope(@plan.tasks_needed(is_kept), wanted_tasks)
   @schedule.reprice(repricing.new_price(), Set.of(change.drop))
   @had_feature = List.filled_by(is_wanted.size, i => @had_feature[i] or is_wanted[i])
   @has_feature = is_wanted

@@ -1,0 +1,25 @@
+// Lemmas for the loop in `Ledger.rescope`, which extend its totals by one task.
+part of ledger
+
+proof fn itemizes_one_more(
+  before: Repricing,
+  after: Repricing,
+  lines: [Line],
+  is_wanted: [Bool],
+  i: Int,
+  fee_percent: Percent,
+) {
+  require 0 <= i < lines.size, lines.size == is_wanted.size
+  require before.itemizes(lines, is_wanted[..i], fee_percent)
+  require adds_figures(before, after, lines[i], is_wanted[i], fee_percent)
+  claim after.itemizes(lines, is_wanted[..i + 1], fee_percent)
+}
+
+proof fn grants_one_more(first: [Line], before: [Line], after: [Line], i: Int) {
+  require 0 <= i < first.size, before.size == first.size, after.size == first.size
+  require every j in 0..i { identical(after[j], before[j]) }
+
+  spec is_ordered = after[i].is_in_scope() and not first[i].is_in_scope()
+  claim discount_granted(first[..i + 1], after) - discount_granted(first[..i], before)
+    == if is_ordered { first[i].quote() - after[i].unbuilt } else { 0 }
+}
