@@ -39,6 +39,34 @@ pub data Statement {
   due_on_stopping: Money,  // This is negative if the client would get money back.
 }
 
+// Whether the entries are the features that have ever been in the project, in the plan's order, and
+// just those that are in it now are shown as included.
+spec fn lists_features(entries: [FeatureEntry], project: Project, count: Int) -> Bool {
+  entries.map(entry => (entry.name, entry.status is :included))
+    == range_list(0, count)
+      .filter(i => project.had_feature[i])
+      .map(i => (project.plan.features[i].name, project.has_feature[i]))
+}
+
+// Whether this entry shows this task's own figures. It leaves open whether a task that's in the
+// project is `needed` or `reusable`.
+spec fn shows_task(entry: TaskEntry, project: Project, task: Int) -> Bool {
+  line = project.ledger.lines.get(task) else return false
+  entry.name == project.plan.tasks[task].name
+    and entry.percent_done == line.percent_done
+    and entry.built == line.built
+    and entry.charge == line.charge(project.ledger.terms.cancellation_fee_percent)
+    and (entry.status is :needed | :reusable) == line.is_in_scope()
+    and (entry.status is :wasted) == (not line.is_in_scope() and line.percent_done > 0)
+}
+
+// Whether there's one entry for each task that has been ordered, in the plan's order.
+spec fn lists_tasks(entries: [TaskEntry], project: Project, count: Int) -> Bool {
+  ordered = range_list(0, count).filter(i => project.ledger.lines[i].standing is not :unordered)
+  entries.size == ordered.size
+    and every i, entry in entries { shows_task(entry, project, ordered[i]) }
+}
+
 pub fn Statement.new(project: Project) -> Statement {
   spec settlement = result.paid - result.refunded + result.due_on_stopping
 
@@ -51,6 +79,8 @@ pub fn Statement.new(project: Project) -> Statement {
   claim result.refund_due == 0 or (result.refund_due > 0 and total(result.milestones) == 0)
   claim result.tasks.sum(task => task.built) <= settlement <= result.revised_price
   claim settlement.units == project.ledger.cents_to_stop()
+  claim lists_features(result.features, project, project.plan.features.size)
+  claim lists_tasks(result.tasks, project, project.plan.tasks.size)
 
   Statement {
     features: feature_entries(project),
@@ -65,9 +95,13 @@ pub fn Statement.new(project: Project) -> Statement {
 }
 
 fn feature_entries(project: Project) -> List<FeatureEntry> {
+  claim lists_features(result, project, project.plan.features.size)
+
   has_waste = project.plan.features_needing(project.ledger.lines.map(line => line.is_wasted()))
   var entries = List<FeatureEntry>()
   for i, feature in project.plan.features {
+    invariant lists_features(entries, project, i)
+
     if not project.had_feature[i] { continue }
     entries.push(FeatureEntry {
       name: feature.name,
@@ -87,9 +121,12 @@ table feature_status(is_included: Bool, has_waste: Bool) -> FeatureStatus {
 fn task_entries(project: Project) -> List<TaskEntry> {
   claim result.sum(task => task.charge) == project.ledger.total()
   claim result.sum(task => task.built) == project.ledger.lines.sum(line => Money(line.built))
+  claim lists_tasks(result, project, project.plan.tasks.size)
 
   var entries = List<TaskEntry>()
   for i, line in project.ledger.lines {
+    invariant lists_tasks(entries, project, i)
+
     status = task_status(line) else continue
     entries.push(TaskEntry {
       name: project.plan.tasks[i].name,
