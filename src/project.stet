@@ -1,10 +1,10 @@
 // A fixed-price project, from its bid through each report, payment and change of scope. This is the
 // library's main module. A call that fails leaves the project as it was.
-import ./ledger { Ledger, Repricing, Terms, is_agreed_discount, is_fair_change }
+import ./ledger { Ledger, Repricing, Terms, is_agreed_discount, is_fair_change, list_price_of }
 import ./line { is_fair_report }
 import ./money { Amount, Money, Percent, max_amount }
 import ./plan { Plan }
-import ./schedule { Milestone, Schedule, is_paid_in_order, is_spread_over, not_for }
+import ./schedule { Milestone, Schedule, is_paid_in_order, is_spread_over, not_for, total }
 
 // The original bid. Its price may be below its tasks' list prices, or above them.
 pub data Agreement {
@@ -94,7 +94,24 @@ spec fn includes(plan: Plan, has_feature: [Bool], name: Str) -> Bool {
   }
 }
 
+// Whether the bid is for features on offer, and its milestones are for those features and add up to
+// its price.
+spec fn is_valid_bid(plan: Plan, agreement: Agreement) -> Bool {
+  (every name in agreement.features { offers(plan, name) })
+    and (every milestone in agreement.milestones { is_for_one_of(agreement.features, milestone) })
+    and total(agreement.milestones) == agreement.price
+}
+
+spec fn is_for_one_of(features: [Text], milestone: Milestone) -> Bool {
+  if milestone.feature is some(name) { features.has(name) } else { true }
+}
+
 pub fn Project.new(take plan: Plan, agreement: Agreement) -> Project {
+  spec is_agreed = (old plan).features.map(feature => agreement.features.has(feature.name))
+
+  claim succeeds
+    == (is_valid_bid(old plan, agreement)
+      and list_price_of((old plan).tasks, (old plan).tasks_needed(is_agreed)) > 0)
   claim if succeeds { result.price() == agreement.price }
   claim if succeeds {
     identical(result.plan, old plan) and result.ledger.terms == agreement.terms
@@ -102,9 +119,7 @@ pub fn Project.new(take plan: Plan, agreement: Agreement) -> Project {
 
   claim if succeeds { result.ledger.is_bid_for(result.plan.tasks, agreement.price) }
   claim if succeeds {
-    result.had_feature == result.has_feature and every i, feature in result.plan.features {
-      result.has_feature[i] == agreement.features.has(feature.name)
-    }
+    result.has_feature == is_agreed and result.had_feature == is_agreed
   }
 
   claim if succeeds { result.schedule.paid == 0 and result.schedule.refunded == 0 }
@@ -113,9 +128,19 @@ pub fn Project.new(take plan: Plan, agreement: Agreement) -> Project {
   }
 
   var has_feature = List.filled(plan.features.size, false)
-  for name in agreement.features { has_feature[plan.feature_number(name)] = true }
+  for at, name in agreement.features {
+    invariant every i in 0..at { offers(plan, agreement.features[i]) }
+    invariant every i, feature in plan.features {
+      has_feature[i] == agreement.features[..at].has(feature.name)
+    }
 
-  for milestone in agreement.milestones {
+    has_feature[plan.feature_number(name)] = true
+  }
+
+  prove has_feature == is_agreed
+  for at, milestone in agreement.milestones {
+    invariant every i in 0..at { is_for_one_of(agreement.features, agreement.milestones[i]) }
+
     name = milestone.feature else continue
     if not has_feature[plan.feature_number(name)] { fail ProjectError.feature_not_included(name) }
   }
