@@ -132,6 +132,7 @@ proof fn leaves_enough(price: Int, left: Int, earned: Int, was_done: Int, done: 
   require earned * (100 - was_done) <= left * (done - was_done)
   claim (left - earned) * 100 >= price * (100 - done)
 
+  // Scale what was left by the work that remains, and then divide by the work that remained before.
   prove left * 100 * (100 - done) >= price * (100 - was_done) * (100 - done)
   prove (left - earned) * 100 * (100 - was_done) >= price * (100 - done) * (100 - was_done)
 }

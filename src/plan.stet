@@ -93,7 +93,6 @@ pub fn Plan.new(take tasks: List<Task>, take features: List<Feature>) -> Plan {
     if task_numbers.has(task.name) { fail PlanError.repeated_task(task.name) }
     task_numbers[task.name] = number
     total += task.list_price
-    prove total <= tasks.sum(each => Money(each.list_price))
     if total > max_amount { fail PlanError.too_expensive }
   }
 

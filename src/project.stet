@@ -128,19 +128,10 @@ pub fn Project.new(take plan: Plan, agreement: Agreement) -> Project {
   }
 
   var has_feature = List.filled(plan.features.size, false)
-  for at, name in agreement.features {
-    invariant every i in 0..at { offers(plan, agreement.features[i]) }
-    invariant every i, feature in plan.features {
-      has_feature[i] == agreement.features[..at].has(feature.name)
-    }
-
-    has_feature[plan.feature_number(name)] = true
-  }
+  for name in agreement.features { has_feature[plan.feature_number(name)] = true }
 
   prove has_feature == is_agreed
-  for at, milestone in agreement.milestones {
-    invariant every i in 0..at { is_for_one_of(agreement.features, agreement.milestones[i]) }
-
+  for milestone in agreement.milestones {
     name = milestone.feature else continue
     if not has_feature[plan.feature_number(name)] { fail ProjectError.feature_not_included(name) }
   }
@@ -272,9 +263,7 @@ pub fn Project.rescope(edit self, change: Change) -> Repricing {
   }
 
   prove if change.add.is_empty() { @plan.covers(@ledger.scope(), is_wanted) }
-  wanted_tasks = @plan.tasks_needed(is_wanted)
-  prove if change.drop.is_empty() { @plan.covers(wanted_tasks, @has_feature) }
-  repricing = @ledger.rescope(@plan.tasks_needed(is_kept), wanted_tasks)
+  repricing = @ledger.rescope(@plan.tasks_needed(is_kept), @plan.tasks_needed(is_wanted))
   @schedule.reprice(repricing.new_price(), Set.of(change.drop))
   @had_feature = List.filled_by(is_wanted.size, i => @had_feature[i] or is_wanted[i])
   @has_feature = is_wanted

@@ -122,7 +122,6 @@ fn unpaid_after(payment: Amount, milestones: [Milestone]) -> List<Milestone> {
   var left: Money = payment, unpaid = List<Milestone>()
   for i, milestone in milestones {
     invariant left == max(payment - total(milestones[..i]), 0)
-    invariant is_paid_in_order(milestones[..i], unpaid) and (unpaid.is_empty() or left == 0)
 
     part = min(left, milestone.amount)
     left -= part
@@ -168,11 +167,9 @@ fn spread(owed: Due, milestones: [Milestone]) -> List<Milestone> {
   if weights.sum() == 0 { return [Milestone { name: "Balance", amount: owed }] }
 
   var resized = List<Milestone>()
-  prove weights.sum() == total(milestones)
   for i, share in split(owed, weights) {
     invariant every milestone in resized { is_share_of(milestones, owed, milestone) }
 
-    prove is_fair_share(share, owed, milestones[i].amount, total(milestones))
     if share > 0 { resized.push(Milestone { ..milestones[i], amount: share }) }
   }
 

@@ -1,6 +1,15 @@
 // Lemmas for the loop in `Ledger.rescope`, which extend its totals by one task.
 part of ledger
 
+proof fn sums_one_more(lines: [Line], is_wanted: [Bool], i: Int, figure: fn(Line) -> Money) {
+  require 0 <= i < lines.size, lines.size == is_wanted.size
+  claim sum_canceled(lines, is_wanted[..i + 1], figure)
+      - sum_canceled(lines, is_wanted[..i], figure)
+    == if lines[i].is_in_scope() and not is_wanted[i] { figure(lines[i]) } else { 0 }
+  claim sum_ordered(lines, is_wanted[..i + 1], figure) - sum_ordered(lines, is_wanted[..i], figure)
+    == if is_wanted[i] and not lines[i].is_in_scope() { figure(lines[i]) } else { 0 }
+}
+
 proof fn itemizes_one_more(
   before: Repricing,
   after: Repricing,
@@ -13,6 +22,11 @@ proof fn itemizes_one_more(
   require before.itemizes(lines, is_wanted[..i], fee_percent)
   require adds_figures(before, after, lines[i], is_wanted[i], fee_percent)
   claim after.itemizes(lines, is_wanted[..i + 1], fee_percent)
+
+  // Taking one figure at a time keeps this proof quick.
+  sums_one_more(lines, is_wanted, i, line => Money(line.unbuilt))
+  sums_one_more(lines, is_wanted, i, line => line.cancellation_fee(fee_percent))
+  sums_one_more(lines, is_wanted, i, line => line.quote())
 }
 
 proof fn grants_one_more(first: [Line], before: [Line], after: [Line], i: Int) {
