@@ -1,6 +1,5 @@
 // Compares generated projects with a slow model, which works in whole cents from the rules in
 // README.md and shares no code with the library.
-import arrays
 import random
 import ./discount { DiscountScope }
 import ./ledger { NothingToPrice, Repricing, Terms }
@@ -352,17 +351,20 @@ test "a project agrees with the model after every step" (bid: Bid, steps: List<S
 // A bid that's usually a little below its list price.
 fn ordinary_bid(edit rng: random.Rng) -> Bid {
   var bid = Bid {
-    list_cents: arrays.map([0; task_count], _ => u16(rng.below(9000))),
+    list_cents: [0; task_count],
     builds_on: [none; task_count],
     feature_tasks: [(0, 0); feature_count],
-    has_feature: arrays.map([0; feature_count], _ => rng.chance(0.6)),
+    has_feature: [false; feature_count],
     cents: 0,
-    milestone_weights: arrays.map([0; milestone_count], _ => u8(rng.below(10))),
+    milestone_weights: [0; milestone_count],
     milestone_features: [none; milestone_count],
     fee_percent: rng.below(101),
     discount_covers: rng.choice(DiscountScope.all) else never,
   }
 
+  for edit cents in bid.list_cents { cents = u16(rng.below(9000)) }
+  for edit is_agreed in bid.has_feature { is_agreed = rng.chance(0.6) }
+  for edit weight in bid.milestone_weights { weight = u8(rng.below(10)) }
   for edit other in bid.builds_on { other = TaskNumber.of(rng.below(3 * task_count)) }
   for edit pair in bid.feature_tasks { pair = (rng.below(task_count), rng.below(task_count)) }
   for edit feature in bid.milestone_features {
@@ -378,7 +380,11 @@ fn ordinary_step(edit rng: random.Rng) -> Step {
     0..=2 => :work(rng.below(task_count), rng.below(101))
     3 => :pay(u16(rng.below(5000)))
     4 => :refund(u16(rng.below(1000)))
-    else => :change(arrays.map([0; feature_count], _ => rng.chance(0.3)))
+    else => {
+      var flips = [false; feature_count]
+      for edit is_flipped in flips { is_flipped = rng.chance(0.3) }
+      :change(flips)
+    }
   }
 }
 
