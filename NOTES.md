@@ -11,7 +11,9 @@
 - **Where may the agreement allow the discount?** Here it chooses one of three: on the bid only, on
   work that's swapped in, or on all new work. Work that stays in the project never loses it.
 - **How does "abandoned" differ from "dropped"?** Here both are asked for in the same way, and a
-  feature counts as abandoned if work that was built for it is wasted.
+  feature counts as abandoned if work that was built for it is wasted. That's any task that it
+  needed, whenever it was built. So a feature that's dropped before any work turns to abandoned if
+  groundwork that it shared is later built and wasted. No amount depends on the label.
 
 ## Rules that must always hold
 

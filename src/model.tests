@@ -19,7 +19,7 @@ type FeatureNumber = Int where 0 <= it < feature_count
 
 data Bid {
   list_cents: [u16; task_count],
-  builds_on: [TaskNumber?; task_count],
+  builds_on: [[TaskNumber?; 2]; task_count],
   feature_tasks: [(TaskNumber, TaskNumber); feature_count],
   has_feature: [Bool; feature_count],
   cents: u16,
@@ -64,18 +64,22 @@ data Model {
 }
 
 fn Bid.needs(self, has_feature: [Bool], task: Int) -> Bool {
+  var is_needed = [false; task_count]
   for feature, (first, second) in @feature_tasks {
     if not has_feature[feature] { continue }
-    for start in [first, second] {
-      var at = start
-      for _ in 0..task_count {
-        if at == task { return true }
-        at = @builds_on[at] else break
+    is_needed[first] = true
+    is_needed[second] = true
+  }
+
+  for _ in 0..task_count {
+    for i, others in @builds_on {
+      for other in others {
+        if is_needed[i] and other is some(n) { is_needed[n] = true }
       }
     }
   }
 
-  false
+  is_needed[task]
 }
 
 fn Bid.weights(self) -> List<Int> {
@@ -256,7 +260,7 @@ fn Bid.project(self) -> Project {
   tasks = List.filled_by(task_count, i => Task {
     name: "t{i}",
     list_price: Money.units(@list_cents[i]),
-    needs: if @builds_on[i] is some(other) { ["t{other}"] } else { [] },
+    needs: @builds_on[i].filter_map(other => other.map(n => "t{n}")),
   })
 
   features = List.filled_by(feature_count, i => Feature {
@@ -352,7 +356,7 @@ test "a project agrees with the model after every step" (bid: Bid, steps: List<S
 fn ordinary_bid(edit rng: random.Rng) -> Bid {
   var bid = Bid {
     list_cents: [0; task_count],
-    builds_on: [none; task_count],
+    builds_on: [[none; 2]; task_count],
     feature_tasks: [(0, 0); feature_count],
     has_feature: [false; feature_count],
     cents: 0,
@@ -365,7 +369,10 @@ fn ordinary_bid(edit rng: random.Rng) -> Bid {
   for edit cents in bid.list_cents { cents = u16(rng.below(9000)) }
   for edit is_agreed in bid.has_feature { is_agreed = rng.chance(0.6) }
   for edit weight in bid.milestone_weights { weight = u8(rng.below(10)) }
-  for edit other in bid.builds_on { other = TaskNumber.of(rng.below(3 * task_count)) }
+  for edit others in bid.builds_on {
+    for edit other in others { other = TaskNumber.of(rng.below(4 * task_count)) }
+  }
+
   for edit pair in bid.feature_tasks { pair = (rng.below(task_count), rng.below(task_count)) }
   for edit feature in bid.milestone_features {
     feature = FeatureNumber.of(rng.below(feature_count + 1))

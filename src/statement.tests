@@ -52,3 +52,14 @@ test "a feature stays on the statement through later changes" {
   _ = project.rescope(Change {})
   expect feature_summary(project) == "pages dropped, shop abandoned, booking included"
 }
+
+// This is an open question in NOTES.md.
+test "a dropped feature is abandoned once work that it needed is wasted, whenever that was built" {
+  var project = Project(website_plan(), website_agreement())
+  _ = project.rescope(Change { drop: ["shop"] })
+  project.record_progress("design", 100)
+  expect feature_summary(project) == "pages included, shop dropped"
+
+  _ = project.rescope(Change { drop: ["pages"] })
+  expect feature_summary(project) == "pages abandoned, shop abandoned"
+}
