@@ -19,6 +19,18 @@ test "a swap is priced the same as a quote and as history" with scenarios {
   })
 }
 
+test "repeated options quote one change" with scenarios {
+  with_tool(() => {
+    drop_both = run_command("website.json --drop shop --drop pages")
+    expect drop_both.stdout.starts_with("Drop shop, pages\n")
+
+    emptied = example_and(`{"change": {"drop": ["shop", "pages"]}}`)
+    expect run_command("", input: emptied) == drop_both
+    expect run_command("--add shop --add booking", input: emptied).stdout
+      .contains("\nAdd shop, booking\n")
+  })
+}
+
 test "--json prints the same figures" with scenarios {
   with_tool(() => {
     expected = [

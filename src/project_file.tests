@@ -17,6 +17,20 @@ test "each kind of event is replayed in order" {
   expect history.project.schedule.refund_due() == 0.50
 }
 
+test "a change is listed even if it leaves the price alone" {
+  history = History.read(example_and(`{"change": {}}`))
+  expect history.changes
+    == [PricedChange { change: Change {}, repricing: Repricing { old_price: 8000 } }]
+}
+
+test "every task in a report of progress is recorded, even at 0%" {
+  source = example_and(`{"progress": {"content": 10, "catalog": 0}}`)
+  expect History.read(source) fails RefusedEvent {
+    index: 2,
+    reason: `the task "catalog" is already 50% done`,
+  }
+}
+
 test "an event that's refused is named by its position" {
   expect History.read(example_and(`{"progress": {"design": 90}}`)) fails RefusedEvent {
     index: 2,

@@ -1,5 +1,6 @@
 import ./discount { DiscountScope }
 import ./money { Percent }
+import ./schedule { Milestone }
 import ./website { halfway_website }
 
 test "a change's rows show each figure with its own sign" {
@@ -30,6 +31,17 @@ test change_title {
   Change { drop: ["shop", "blog"] } => "Drop shop, blog"
   Change { add: ["booking"] }       => "Add booking"
   Change {}                         => "No change"
+}
+
+test "a milestone is shown by its own name, and not its feature's" {
+  milestones = [Milestone { name: "Beta", amount: 5000, feature: "shop" }]
+  expect payment_section(Statement { ..Statement(halfway_website()), milestones }) == """
+    Payments
+      Received       3,000.00
+      Due at Beta    5,000.00
+      Revised price  8,000.00
+
+    """
 }
 
 test "a client who is square owes nothing, and a cent either way is shown" {
