@@ -117,26 +117,69 @@ That prints `5000.00, or 600.00 to stop`.
 
 ## What's proved, and what's tested
 
-These are proved of every call to the library that returns:
+These are proved of every call to the library that returns.
 
-- The price starts as the bid, and is always the sum of one charge for each task.
+**Requests**
+
+- A plan, a bid, a change, a report of progress, a payment or a refund is accepted exactly when it's
+  valid, and one that's refused changes nothing.
+- A project starts with the agreement's features, price and milestones. It's always priced by the
+  agreement's terms and the plan's list prices.
+- A change drops and adds just the features that it names. A report alters just the task that it
+  names, and a payment or a refund alters no task.
+
+**Charges**
+
+- Each task of the bid gets its proportion of the fixed price, to within a cent. The price is always
+  the sum of one charge for each task.
 - A task is charged in full if a remaining feature needs it, directly or through other tasks.
   Otherwise it's charged only for what's built, plus the fee.
+- A report earns its share of what was left to earn, rounded down. So a task has earned no more than
+  its percentage of its price, and no less than that percentage of what it cost when work began, but
+  for a cent of rounding for each 1% done.
 - No call lowers a task's progress or what its built work has earned. A change of scope alters
   neither, and doesn't reprice a task that stays.
+- Each figure in a change's breakdown is the total for the tasks that it canceled or ordered, and
+  together they lead from the old price to the new one.
+- Dropping features never raises the price, and adding features never lowers it.
+- The amount due on stopping is what's built plus the fee on the rest, less what's been paid and not
+  refunded. Stopping costs the same as dropping every feature, and never more than finishing.
+
+**The discount**
+
+- A task that's new to the project costs no more than its list price.
+- Under `bid_only` a change gives no discount, and under `swaps` no more than the work that it
+  cancels had. Under `all_work` it gives no more than the bid's rate, or what `swaps` would give if
+  that's more.
+- A change gives all of the discount that's allowed, unless it brings back canceled work.
+
+**Payments**
+
 - Payments received plus remaining milestones, less any refund, equal the revised price. There's
   never both a refund and a milestone due.
-- A task that's new to the project costs no more than its list price. Under `bid_only` it gets no
-  discount, and under `swaps` a change gives no more discount than the work that it cancels had.
-- Dropping features never raises the price. In all, stopping costs at least what's built, and at
-  most the revised price.
-- A change, a report of progress, a payment or a refund that's refused changes nothing.
+- A payment settles the earliest milestones first. After a change, each milestone that remains has
+  its proportion of what's owed, to within a cent.
+- A milestone keeps its name and its feature, and none is ever due for a feature that has gone.
 
-These are only tested: looking up tasks and features by name, so that a change drops and adds the
-ones that it names; which requests are refused; the exact cents of each task's share, earnings and
-discount, and of the amount due on stopping; how a balance is divided among milestones; the labels
-such as reusable and abandoned; and reading the file and printing. Generated projects are compared
-with a slow model, and a script runs one of 100,000 tasks and 200 changes.
+**The statement**
 
-Indexes and sums are checked at run time. A price, the total of the list prices and the total of the
-payments can each be up to 10^15, which keeps sums exact, and more is refused.
+- It lists each feature and task that was ever ordered, once, with each task's own figures. It says
+  which of them are in the project, and which tasks are wasted.
+
+The proofs stop at the `Statement` and the `Repricing` that the library returns. These are only
+tested:
+
+- Which share gets a spare cent, how a change's discount is divided among its new tasks, and the
+  order of the milestones after a change.
+- Whether a task in the project is labeled needed or reusable, and whether a feature that has gone
+  is labeled dropped or abandoned.
+- Which reason is given for a refusal.
+- Reading the file, replaying its history, the options, and printing as text or JSON.
+
+Generated projects are compared with a slow model, on every figure and label of the statement and of
+each change. The printed rows of generated histories are added up, and a script runs a project of
+100,000 tasks and 200 changes.
+
+Indexes and sums are checked at run time, so it isn't proved that a call never panics. A price, the
+total of the list prices and the total of the payments can each be up to 10^15, which keeps sums
+exact, and more is refused.
