@@ -132,8 +132,10 @@ proof fn leaves_enough(price: Int, left: Int, earned: Int, was_done: Int, done: 
   require earned * (100 - was_done) <= left * (done - was_done)
   claim (left - earned) * 100 >= price * (100 - done)
 
-  // Scale what was left by the work that remains, and then divide by the work that remained before.
+  // Multiply the first requirement by the work that remains now.
   prove left * 100 * (100 - done) >= price * (100 - was_done) * (100 - done)
+
+  // This is the claim, multiplied by the work that remained before.
   prove (left - earned) * 100 * (100 - was_done) >= price * (100 - done) * (100 - was_done)
 }
 
