@@ -78,3 +78,24 @@ test "a bid above its list price has no discount, and its premium isn't carried"
   repricing = ledger.rescope(nothing, booking)
   expect (repricing.credit, repricing.new_work, repricing.discount) == (3600, 3000, 0)
 }
+
+// A bid whose discount covers swaps, and which has no cancellation fee.
+fn free_swaps(list_prices: [Amount], is_in_bid: [Bool], price: Amount) -> Ledger {
+  tasks = list_prices.map(list_price => Task { name: "task", list_price })
+  Ledger(tasks, is_in_bid, price, Terms { cancellation_fee_percent: 0, discount_covers: :swaps })
+}
+
+test "undoing an even swap restores the price, though only some of the work had a discount" {
+  (both, other) = ([true, true, false], [false, false, true])
+  var ledger = free_swaps([1000, 1000, 2000], [true, false, false], 500)
+  expect ledger.rescope(ledger.scope(), both).new_price() == 1500
+  expect ledger.rescope([false; 3], other).new_price() == 1500
+  expect ledger.rescope([false; 3], both).new_price() == 1500
+}
+
+test "undoing an even swap restores the price, though the bid's shares were rounded" {
+  (bid, other) = ([true, true, true, false], [false, false, false, true])
+  var ledger = free_swaps([1000, 1000, 1000, 3000], bid, 2000)
+  expect ledger.rescope(nothing, other).new_price() == 2000
+  expect ledger.rescope(nothing, bid).new_price() == 2000
+}
