@@ -225,12 +225,21 @@ spec fn discount_granted(before: [Line], after: [Line]) -> Money {
   })
 }
 
-// Whether a change gave no more discount than the agreement allows, and gave all of that unless it
-// brought back canceled work, which never comes back cheaper.
+// Whether a change gave no more discount than the agreement allows, and kept none of it from the
+// client without cause. The one cause is that canceled work came back, and is all at its old price.
 pub spec fn is_agreed_discount(before: Ledger, after: Ledger) -> Bool {
   granted = discount_granted(before.lines, after.lines).units
   allowed = before.allowed_discount(after.scope())
-  granted <= allowed and (granted == allowed or brings_back(before.lines, after.scope()))
+  granted <= allowed
+    and (granted == allowed
+      or (brings_back(before.lines, after.scope()) and has_old_prices(before.lines, after.lines)))
+}
+
+// Whether each task that had been canceled has the price that it had before.
+spec fn has_old_prices(before: [Line], after: [Line]) -> Bool {
+  every i in 0..min(before.size, after.size) {
+    if before[i].standing is :canceled { after[i].unbuilt == before[i].unbuilt }
+  }
 }
 
 spec fn brings_back(lines: [Line], is_wanted: [Bool]) -> Bool {
