@@ -36,6 +36,9 @@
 - A bid above its list price is shared out in the same way. New work doesn't pay that premium.
 - A bid whose tasks all have a list price of 0 is refused, since there's nothing to share it by.
 - A drop and a later, separate addition aren't a swap, so under `swaps` no discount carries over.
+- A change's discount is shared among the work that it orders, by list price. What would take a
+  canceled task below its old price goes to the other canceled tasks that come back with it, down to
+  their own old prices. So undoing an even swap restores the price, apart from fees.
 - Under `all_work`, a swap never gets less discount than it would under `swaps`.
 - A change can't drop a feature that isn't in the project, or add one that is, even if it drops it too.
 - Progress can't go down, or be made on a task that nothing needs. It may be made before the tasks

@@ -151,7 +151,8 @@ These are proved of every call to the library that returns.
 - Under `bid_only` a change gives no discount, and under `swaps` no more than the work that it
   cancels had. Under `all_work` it gives no more than the bid's rate, or what `swaps` would give if
   that's more.
-- A change gives all of the discount that's allowed, unless it brings back canceled work.
+- A change gives all of the discount that's allowed. It can only give less if it brings back canceled
+  work, and all of that work is back at its old price.
 
 **Payments**
 

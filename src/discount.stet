@@ -1,5 +1,5 @@
 // How much of the bid's discount carries over to new work.
-import ./money { Money, fraction_of }
+import ./money { Money, fraction_of, split }
 
 // The work that the agreement lets the discount cover.
 pub type DiscountScope =
@@ -88,6 +88,45 @@ pub fn carried_discount(
   }
 }
 
+// A task's share of a change's discount, and the most that can come off its price.
+pub data Share { amount: Money, limit: Money, is_returning: Bool } where amount >= 0 and limit >= 0
+
+// Holds each share to its limit, and passes what's cut off to canceled work that's returning, in
+// proportion to the room that it has. New tasks get none of that, or a client could make one free
+// by ordering it along with work that can't take a discount.
+pub fn within_limits(shares: [Share]) -> List<Money> {
+  spec offered = shares.sum(share => share.amount)
+
+  claim result.size == shares.size and result.sum() <= offered
+  claim every i, share in shares {
+    min(share.amount, share.limit) <= result[i] <= share.limit
+      and (share.is_returning or result[i] <= share.amount)
+  }
+
+  claim result.sum() == offered or every i, share in shares {
+    if share.is_returning { result[i] == share.limit }
+  }
+
+  claim if shares.all(share => share.amount <= share.limit) { result.sum() == offered }
+
+  var amounts = shares.map(share => min(share.amount, share.limit))
+  cut_off = shares.sum(share => share.amount) - amounts.sum()
+  room =
+    shares.map(share => if share.is_returning { max(share.limit - share.amount, 0) } else { 0 })
+  spec held = amounts
+  passed_on = split(min(cut_off, room.sum()), room)
+  for i, more in passed_on {
+    invariant amounts.sum() == held.sum() + passed_on[..i].sum()
+    invariant every j, amount in amounts {
+      amount == held[j] + if j < i { passed_on[j] } else { 0 }
+    }
+
+    amounts[i] += more
+  }
+
+  amounts
+}
+
 test "new work gets the discount that the agreement allows" {
   bid = Discounted { list_price: 10_000, discount: 2000 }
   canceled = Discounted { list_price: 1000, discount: 200 }
@@ -95,4 +134,13 @@ test "new work gets the discount that the agreement allows" {
   expect carried_discount(:swaps, bid, canceled, 3000) == 200
   expect carried_discount(:swaps, bid, canceled, 250) == 50
   expect carried_discount(:all_work, bid, canceled, 3000) == 600
+}
+
+test "what a task can't take goes to returning work, and never to a new task" {
+  full = Share { amount: 300, limit: 0, is_returning: true }
+  fresh = Share { amount: 300, limit: 1000, is_returning: false }
+  expect within_limits([full, fresh]) == [0, 300]
+  expect within_limits([full, fresh, Share { ..full, limit: 400 }]) == [0, 300, 400]
+  expect within_limits([full, Share { ..full, limit: 500 }, Share { ..full, limit: 700 }])
+    == [0, 400, 500]
 }

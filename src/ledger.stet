@@ -1,5 +1,7 @@
 // The charges for all of a project's tasks, and how a change of scope alters them.
-import ./discount { DiscountScope, Discounted, allowed_cents, carried_discount }
+import ./discount {
+  DiscountScope, Discounted, Share, allowed_cents, carried_discount, within_limits,
+}
 import ./line { Line, is_fair_report }
 import ./money { Amount, Money, Percent, is_fair_share, split }
 import ./plan { Task }
@@ -207,6 +209,29 @@ fn Ledger.discount_shares(self, is_wanted: [Bool]) -> List<Money> {
   split(carried_discount(@terms.discount_covers, @bid, canceled, weights.sum()), weights)
 }
 
+// What comes off each task's quote. Canceled work can only go back down to its old price.
+fn Ledger.discounts(self, is_wanted: [Bool]) -> List<Money> {
+  require is_wanted.size == @lines.size
+  claim result.size == @lines.size and result.sum().units <= @allowed_discount(is_wanted)
+  claim every i, line in @lines {
+    0
+      <= result[i]
+      <= if is_wanted[i] and not line.is_in_scope() { line.unbuilt_discount() } else { 0 }
+  }
+
+  claim result.sum().units == @allowed_discount(is_wanted)
+    or (brings_back(@lines, is_wanted) and every i, line in @lines {
+      if is_wanted[i] and line.standing is :canceled { result[i] == line.unbuilt_discount() }
+    })
+
+  amounts = @discount_shares(is_wanted)
+  within_limits(List.filled_by(@lines.size, i => Share {
+    amount: amounts[i],
+    limit: @lines[i].unbuilt_discount(),
+    is_returning: is_wanted[i] and @lines[i].standing is :canceled,
+  }))
+}
+
 // What a change of scope may do to one task. Built work stays as it was charged, and only work that
 // comes into the project gets a new price.
 pub spec fn is_fair_change(before: Line, after: Line) -> Bool {
@@ -282,7 +307,7 @@ pub fn Ledger.rescope(edit self, is_kept: [Bool], is_wanted: [Bool]) -> Repricin
   }
 
   fee_percent = @terms.cancellation_fee_percent
-  discounts = @discount_shares(is_wanted)
+  discounts = @discounts(is_wanted)
   var repricing = Repricing { old_price: @price() }
   for i in 0..@lines.size {
     invariant repricing.new_price() == @lines.sum(line => line.charge(fee_percent))
@@ -295,8 +320,12 @@ pub fn Ledger.rescope(edit self, is_kept: [Bool], is_wanted: [Bool]) -> Repricin
 
     invariant repricing.itemizes(old @lines, is_wanted[..i], fee_percent)
     invariant repricing.discount == discount_granted((old @lines)[..i], @lines)
-    invariant 0 <= repricing.discount <= discounts[..i].sum()
-    invariant repricing.discount == discounts[..i].sum() or brings_back(old @lines, is_wanted)
+    invariant repricing.discount == discounts[..i].sum()
+    invariant every j in 0..i {
+      if is_wanted[j] and not (old @lines)[j].is_in_scope() {
+        @lines[j].unbuilt == (old @lines)[j].quote() - discounts[j]
+      }
+    }
 
     spec so_far = repricing
     spec lines_so_far = @lines
@@ -349,10 +378,8 @@ fn rescope_line(
   claim adds_figures(old repricing, repricing, old line, is_wanted, fee_percent)
   claim repricing.discount - old repricing.discount
     == if is_ordered { (old line).quote() - line.unbuilt } else { 0 }
-  claim 0 <= repricing.discount - old repricing.discount <= discount
-  claim if is_ordered and old line.standing is :unordered {
-    repricing.discount - old repricing.discount == min(discount, line.list_price)
-  }
+  claim repricing.discount - old repricing.discount
+    == if is_ordered { min(discount, (old line).unbuilt_discount()) } else { 0 }
 
   if line.is_in_scope() and not is_wanted {
     repricing.credit += line.unbuilt

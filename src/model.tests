@@ -189,6 +189,21 @@ fn Model.reschedule(edit self) {
   @milestones.retain(milestone => milestone.cents > 0)
 }
 
+// Shares a discount by list price. What would take returning work below its old price goes to the
+// returning work that's still above its own.
+fn Model.discount_shares(self, discount: Int, new_list: [Int]) -> List<Int> {
+  var parts = shares(discount, new_list), excess = List.filled(task_count, 0), unused = 0
+  for i, task in @tasks {
+    if not task.was_ordered or new_list[i] == 0 { continue }
+    price = max(new_list[i] - parts[i], task.unbuilt)
+    excess[i] = price - task.unbuilt
+    unused += parts[i] - max(new_list[i] - price, 0)
+  }
+
+  for i, more in shares(min(unused, excess.sum()), excess) { parts[i] += more }
+  parts
+}
+
 fn Model.change(edit self, flips: [Bool]) -> Breakdown {
   var breakdown = Breakdown { old_price: @price() }
   var after = @has_feature, kept = copy @has_feature
@@ -218,7 +233,7 @@ fn Model.change(edit self, flips: [Bool]) -> Breakdown {
     :all_work => max(swapped, new_list.sum() * (bid_list - @bid.cents) / bid_list)
   }
 
-  for i, share in shares(discount, new_list) {
+  for i, share in @discount_shares(discount, new_list) {
     if not @bid.needs(after, i) { continue }
     if not @needs(i) {
       breakdown.fee_waived += @charge(i) - @tasks[i].built
