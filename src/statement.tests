@@ -35,6 +35,30 @@ test "wasted groundwork becomes reusable when a later feature needs it, at no ne
   expect Statement(project).tasks[2] == TaskEntry { ..wasted, status: :reusable }
 }
 
+test "groundwork is reusable whether a swap is made in one change or in two" {
+  changes = each(
+    [Change { drop: ["shop"] }, Change { add: ["booking"] }],
+    [Change { add: ["booking"] }, Change { drop: ["shop"] }],
+  )
+  var project = halfway_website()
+  for change in changes { _ = project.rescope(change) }
+  expect task_summary(project).starts_with("design needed, content needed, payments reusable, ")
+}
+
+test "shared groundwork is reusable once the last feature that it was begun for has gone" {
+  var project = halfway_website()
+  _ = project.rescope(Change { drop: ["shop"], add: ["booking"] })
+  _ = project.rescope(Change { drop: ["pages"] })
+  expect task_summary(project).starts_with("design reusable, content canceled, payments reusable, ")
+}
+
+test "work is needed again when the feature that it was begun for comes back" {
+  var project = halfway_website()
+  _ = project.rescope(Change { drop: ["shop"] })
+  _ = project.rescope(Change { add: ["shop"] })
+  expect task_summary(project) == task_summary(halfway_website())
+}
+
 test "a feature whose only built work is still needed is dropped, and not abandoned" {
   var project = Project(website_plan(), website_agreement())
   project.record_progress("design", 100)
