@@ -38,7 +38,7 @@ data ModelTask {
   built: Int = 0,
   unbuilt: Int = 0,
   was_ordered: Bool = false,
-  is_reused: Bool = false,
+  begun_for: List<Int> = [],  // The project's features that needed it when work on it began.
 }
 
 data ModelMilestone { name: Text, cents: Int, feature: Text? = none }
@@ -80,6 +80,10 @@ fn Bid.needs(self, has_feature: [Bool], task: Int) -> Bool {
   }
 
   is_needed[task]
+}
+
+fn Bid.feature_needs(self, feature: Int, task: Int) -> Bool {
+  @needs(List.filled_by(feature_count, i => i == feature), task)
 }
 
 fn Bid.weights(self) -> List<Int> {
@@ -134,9 +138,8 @@ fn Model.held(self) -> Int { @paid - @refunded }
 
 fn Model.feature_status(self, feature: Int) -> FeatureStatus {
   if @has_feature[feature] { return :included }
-  alone = List.filled_by(feature_count, i => i == feature)
   for i in 0..task_count {
-    if @bid.needs(alone, i) and @task_status(i) is :wasted { return :abandoned }
+    if @bid.feature_needs(feature, i) and @task_status(i) is :wasted { return :abandoned }
   }
 
   :dropped
@@ -147,13 +150,20 @@ fn Model.task_status(self, i: Int) -> TaskStatus {
     return if @tasks[i].done > 0 { :wasted } else { :canceled }
   }
 
-  if @tasks[i].is_reused { :reusable } else { :needed }
+  is_orphaned = @tasks[i].begun_for.all(feature => not @has_feature[feature])
+  if @tasks[i].done > 0 and is_orphaned { :reusable } else { :needed }
 }
 
 // Returns false if the report is refused.
 fn Model.work(edit self, i: Int, done: Int) -> Bool {
   if done == @tasks[i].done { return true }
   if done < @tasks[i].done or not @needs(i) { return false }
+  if @tasks[i].done == 0 {
+    @tasks[i].begun_for = List
+      .filled_by(feature_count, feature => feature)
+      .filter(feature => @has_feature[feature] and @bid.feature_needs(feature, i))
+  }
+
   edit task = @tasks[i]
   earned = task.unbuilt * (done - task.done) / (100 - task.done)
   task.built += earned
@@ -206,10 +216,9 @@ fn Model.discount_shares(self, discount: Int, new_list: [Int]) -> List<Int> {
 
 fn Model.change(edit self, flips: [Bool]) -> Breakdown {
   var breakdown = Breakdown { old_price: @price() }
-  var after = @has_feature, kept = copy @has_feature
+  var after = @has_feature
   for i, is_flipped in flips {
     after[i] = @has_feature[i] != is_flipped
-    kept[i] = @has_feature[i] and not is_flipped
     if @has_feature[i] and is_flipped { @dropped.add(i) }
   }
 
@@ -234,17 +243,13 @@ fn Model.change(edit self, flips: [Bool]) -> Breakdown {
   }
 
   for i, share in @discount_shares(discount, new_list) {
-    if not @bid.needs(after, i) { continue }
-    if not @needs(i) {
-      breakdown.fee_waived += @charge(i) - @tasks[i].built
-      undiscounted = max(@tasks[i].unbuilt, new_list[i])
-      @tasks[i].unbuilt = max(@tasks[i].unbuilt, new_list[i] - share)
-      @tasks[i].was_ordered = true
-      breakdown.new_work += undiscounted
-      breakdown.discount += undiscounted - @tasks[i].unbuilt
-    }
-
-    if not @bid.needs(kept, i) { @tasks[i].is_reused = @tasks[i].done > 0 }
+    if @needs(i) or not @bid.needs(after, i) { continue }
+    breakdown.fee_waived += @charge(i) - @tasks[i].built
+    undiscounted = max(@tasks[i].unbuilt, new_list[i])
+    @tasks[i].unbuilt = max(@tasks[i].unbuilt, new_list[i] - share)
+    @tasks[i].was_ordered = true
+    breakdown.new_work += undiscounted
+    breakdown.discount += undiscounted - @tasks[i].unbuilt
   }
 
   @has_feature = after
