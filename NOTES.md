@@ -2,9 +2,9 @@
 
 ## Open questions about the spec
 
-- **What makes groundwork "reusable"?** Here it's built work whose features were dropped, and which
-  a feature that was added needs. Work that the developer could sell to another client earns this
-  client no credit.
+- **What makes groundwork "reusable"?** Here it's work that the project needs, though all of the
+  features that needed it when it was begun have gone. The order of the changes doesn't matter. Work
+  that the developer could sell to another client earns this client no credit.
 - **What are the "terms for canceled work"?** Here they're one percentage, charged on the part of a
   canceled task that wasn't built. It applies to swaps, drops and stopping alike. There's no
   non-refundable deposit, and no minimum price.

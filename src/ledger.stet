@@ -285,10 +285,9 @@ pub spec fn Repricing.itemizes(
     and @fee_waived == sum_ordered(lines, is_wanted, line => line.cancellation_fee(fee_percent))
 }
 
-// Changes the scope to the tasks that are flagged in `is_wanted`. `is_kept` flags those of them
-// that are needed by features that were there before the change.
-pub fn Ledger.rescope(edit self, is_kept: [Bool], is_wanted: [Bool]) -> Repricing {
-  require is_kept.size == @lines.size, is_wanted.size == @lines.size
+// Changes the scope to the tasks that are flagged in `is_wanted`.
+pub fn Ledger.rescope(edit self, is_wanted: [Bool]) -> Repricing {
+  require is_wanted.size == @lines.size
   spec is_only_dropping = every i, line in old @lines { line.is_in_scope() or not is_wanted[i] }
   spec is_only_adding = every i, line in old @lines { is_wanted[i] or not line.is_in_scope() }
 
@@ -329,14 +328,7 @@ pub fn Ledger.rescope(edit self, is_kept: [Bool], is_wanted: [Bool]) -> Repricin
 
     spec so_far = repricing
     spec lines_so_far = @lines
-    rescope_line(
-      edit @lines[i],
-      is_kept[i],
-      is_wanted[i],
-      discounts[i],
-      fee_percent,
-      edit repricing,
-    )
+    rescope_line(edit @lines[i], is_wanted[i], discounts[i], fee_percent, edit repricing)
     proof itemizes_one_more(so_far, repricing, old @lines, is_wanted, i, fee_percent)
     proof grants_one_more(old @lines, lines_so_far, @lines, i)
   }
@@ -365,7 +357,6 @@ spec fn adds_figures(
 // Changes one task's place in the scope, and adds its figures to the repricing.
 fn rescope_line(
   edit line: Line,
-  is_kept: Bool,
   is_wanted: Bool,
   discount: Money,
   fee_percent: Percent,
@@ -391,7 +382,5 @@ fn rescope_line(
     line.order(discount)
     repricing.new_work += quote
     repricing.discount += quote - line.unbuilt
-  } else if is_wanted and not is_kept {
-    line.hand_over()
   }
 }

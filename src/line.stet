@@ -4,7 +4,6 @@ import ./money { Amount, Money, Percent, fraction_of }
 pub type Standing =
   | unordered  // No feature that was ordered has needed it.
   | needed     // It's part of the project.
-  | reusable   // It's part of the project, though it was begun for features that have gone.
   | canceled   // It was ordered, and nothing needs it now.
 
 // A task's agreed price is kept in two parts. Progress moves money from `unbuilt` to `built`, and
@@ -45,7 +44,7 @@ pub fn Line.in_bid(list_price: Amount, share: Amount) -> Line {
 pub fn Line.is_in_scope(self) -> Bool {
   claim result == (@standing is not :unordered | :canceled)
 
-  @standing is :needed | :reusable
+  @standing is :needed
 }
 
 pub fn Line.is_wasted(self) -> Bool { @standing is :canceled and @percent_done > 0 }
@@ -145,13 +144,6 @@ pub fn Line.cancel(edit self) {
   @standing = :canceled
 }
 
-// Notes that a feature that's being added has taken this task over from those that were dropped.
-pub fn Line.hand_over(edit self) {
-  proved require @is_in_scope()
-
-  @standing = if @percent_done > 0 { :reusable } else { :needed }
-}
-
 // What it costs to order the rest of this task with no discount. Canceled work never comes back
 // cheaper than it was, or the client could cut its price by dropping it and asking for it again.
 pub fn Line.quote(self) -> Money {
@@ -168,5 +160,5 @@ pub fn Line.order(edit self, discount: Money) {
   claim old @unbuilt <= @unbuilt <= (old self).quote() <= @unbuilt + discount
 
   @unbuilt = max(@unbuilt_list_price() - discount, @unbuilt)
-  @standing = if @percent_done > 0 { :reusable } else { :needed }
+  @standing = :needed
 }

@@ -28,7 +28,7 @@ test "a task that's ordered again is only repriced for what isn't built" {
   line.advance(50)
   line.cancel()
   line.order(0)
-  expect (line.built, line.unbuilt, line.standing) == (400, 500, :reusable)
+  expect (line.built, line.unbuilt, line.standing) == (400, 500, :needed)
 }
 
 test "canceled work never comes back cheaper" {

@@ -34,12 +34,16 @@ pub ProjectError is Shown {
   }
 }
 
+// The time from the bid or a change up to the next change, and the tasks that were begun in it.
+data Stage { has_feature: List<Bool>, tasks_begun: List<Size> = [] }
+
 pub type Project {
   pub readonly plan: Plan,
   pub readonly has_feature: List<Bool>,  // Which of the plan's features are in the project now.
   pub readonly had_feature: List<Bool>,  // Which have ever been.
   pub readonly ledger: Ledger,
   pub readonly schedule: Schedule,
+  stages: List<Stage>,
 }
   claim @has_feature.size == @plan.features.size and @had_feature.size == @plan.features.size
   claim every feature, is_included in @has_feature {
@@ -53,6 +57,7 @@ pub type Project {
   }
 
   claim @schedule.price == @ledger.total()
+  claim @stages.size > 0 and @stages[@stages.size - 1].has_feature == @has_feature
 
   // No payment is ever due for a feature that has gone.
   claim every milestone in @schedule.milestones {
@@ -138,7 +143,8 @@ pub fn Project.new(take plan: Plan, agreement: Agreement) -> Project {
 
   ledger = Ledger(plan.tasks, plan.tasks_needed(has_feature), agreement.price, agreement.terms)
   schedule = Schedule(agreement.price, agreement.milestones)
-  Project { plan, has_feature, had_feature: has_feature, ledger, schedule }
+  stages = [Stage { has_feature }]
+  Project { plan, has_feature, had_feature: has_feature, ledger, schedule, stages }
 }
 
 // The revised price, which is what the project costs in all if it's finished as it now stands.
@@ -149,6 +155,22 @@ pub fn Project.due_on_stopping(self) -> Money {
   claim (@schedule.paid - @schedule.refunded + result).units == @ledger.cents_to_stop()
 
   @schedule.balance_at(@ledger.stop_price())
+}
+
+// A flag for each task, which is set if it's part of the project, though all of the features that
+// needed it when it was begun have gone.
+pub fn Project.reusable_tasks(self) -> List<Bool> {
+  var is_reusable = List.filled(@ledger.lines.size, false)
+  for stage in @stages {
+    if stage.tasks_begun.is_empty() { continue }
+    remains = List.filled_by(@has_feature.size, i => stage.has_feature[i] and @has_feature[i])
+    is_still_needed = @plan.tasks_needed(remains)
+    for task in stage.tasks_begun {
+      is_reusable[task] = @ledger.lines[task].is_in_scope() and not is_still_needed[task]
+    }
+  }
+
+  is_reusable
 }
 
 // Records how much of a task is done in all.
@@ -164,7 +186,7 @@ pub fn Project.record_progress(edit self, task: Str, percent_done: Percent) {
   }
 
   // It changes the task that it names, and nothing else.
-  claim identical(self, Project { ..old self, ledger: @ledger })
+  claim identical(self, Project { ..old self, ledger: @ledger, stages: @stages })
   claim every i, line in @ledger.lines {
     if succeeds and @plan.tasks[i].name == task {
       line.percent_done == percent_done and is_fair_report((old @ledger.lines)[i], line)
@@ -178,6 +200,7 @@ pub fn Project.record_progress(edit self, task: Str, percent_done: Percent) {
   if percent_done == line.percent_done { return }
   if not line.is_in_scope() { fail ProjectError.task_not_needed(task) }
   if percent_done < line.percent_done { fail ProjectError.progress_undone(task, line.percent_done) }
+  if line.percent_done == 0 { @stages[@stages.size - 1].tasks_begun.push(number) }
   @ledger.advance(number, percent_done)
 }
 
@@ -248,14 +271,13 @@ pub fn Project.rescope(edit self, change: Change) -> Repricing {
     @price().units == (old self).ledger.cents_to_stop()
   }
 
-  var is_kept = copy @has_feature
+  var is_wanted = copy @has_feature
   for name in change.drop {
     feature = @plan.feature_number(name)
     if not @has_feature[feature] { fail ProjectError.feature_not_included(name) }
-    is_kept[feature] = false
+    is_wanted[feature] = false
   }
 
-  var is_wanted = copy is_kept
   for name in change.add {
     feature = @plan.feature_number(name)
     if @has_feature[feature] { fail ProjectError.feature_already_included(name) }
@@ -263,9 +285,10 @@ pub fn Project.rescope(edit self, change: Change) -> Repricing {
   }
 
   prove if change.add.is_empty() { @plan.covers(@ledger.scope(), is_wanted) }
-  repricing = @ledger.rescope(@plan.tasks_needed(is_kept), @plan.tasks_needed(is_wanted))
+  repricing = @ledger.rescope(@plan.tasks_needed(is_wanted))
   @schedule.reprice(repricing.new_price(), Set.of(change.drop))
   @had_feature = List.filled_by(is_wanted.size, i => @had_feature[i] or is_wanted[i])
+  @stages.push(Stage { has_feature: is_wanted })
   @has_feature = is_wanted
   repricing
 }

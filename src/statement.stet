@@ -123,11 +123,12 @@ fn task_entries(project: Project) -> List<TaskEntry> {
   claim result.sum(task => task.built) == project.ledger.lines.sum(line => Money(line.built))
   claim lists_tasks(result, project, project.plan.tasks.size)
 
+  is_reusable = project.reusable_tasks()
   var entries = List<TaskEntry>()
   for i, line in project.ledger.lines {
     invariant lists_tasks(entries, project, i)
 
-    status = task_status(line) else continue
+    status = task_status(line, is_reusable[i]) else continue
     entries.push(TaskEntry {
       name: project.plan.tasks[i].name,
       status,
@@ -140,11 +141,10 @@ fn task_entries(project: Project) -> List<TaskEntry> {
   entries
 }
 
-fn task_status(line: Line) -> TaskStatus? {
+fn task_status(line: Line, is_reusable: Bool) -> TaskStatus? {
   match line.standing {
     :unordered => none
-    :needed => :needed
-    :reusable => :reusable
+    :needed => if is_reusable { :reusable } else { :needed }
     :canceled => if line.is_wasted() { :wasted } else { :canceled }
   }
 }
