@@ -233,12 +233,13 @@ fn Ledger.discounts(self, is_wanted: [Bool]) -> List<Money> {
 }
 
 // What a change of scope may do to one task. Built work stays as it was charged, and only work that
-// comes into the project gets a new price.
+// comes into the project gets a new price. A task is unordered for just as long as it stays out.
 pub spec fn is_fair_change(before: Line, after: Line) -> Bool {
   is_ordered = after.is_in_scope() and not before.is_in_scope()
   after.list_price == before.list_price
     and after.percent_done == before.percent_done
     and after.built == before.built
+    and (after.standing is :unordered) == (before.standing is :unordered and not is_ordered)
     and before.unbuilt <= after.unbuilt <= if is_ordered { before.quote() } else { before.unbuilt }
 }
 
