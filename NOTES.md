@@ -13,7 +13,17 @@
 - **How does "abandoned" differ from "dropped"?** Here both are asked for in the same way, and a
   feature counts as abandoned if work that was built for it is wasted. That's any task that it
   needed, whenever it was built. So a feature that's dropped before any work turns to abandoned if
-  groundwork that it shared is later built and wasted. No amount depends on the label.
+  groundwork that it shared is later built and wasted. So does one that's swapped in and dropped
+  with no work, if it would have reused some. No amount depends on the label.
+- **Should a swap for larger work, once undone, get its whole discount back?** Here it doesn't, since
+  the discount was spread over the larger work. In the example, swapping the shop for booking and
+  straight back costs 210 more than the bid, on top of booking's fee of 430.
+- **Should canceled work come back at no less than its old price?** Here it does, so that dropping
+  and reordering can't cut a price. But a task that was once added at list price and dropped gets no
+  discount in a later swap, and its share isn't passed to new tasks. And a task that was bid above
+  its list price comes back with that premium.
+- **When is the money due once every feature has been dropped?** Here it stays spread over the unpaid
+  milestones that name no feature, such as "Launch", though they'll never be reached.
 
 ## Rules that must always hold
 
@@ -21,8 +31,8 @@
 2. A task is credited only when nothing remaining needs it, and is always credited then.
 3. Completed work is never refunded as though it were unstarted, or charged at a new price.
 4. Payments received plus remaining milestones, less any refund, equal the revised price.
-5. New work gets the discount only where the agreement allows, and never costs more than its list
-   price.
+5. New work gets the discount only where the agreement allows, and a task that's new to the project
+   never costs more than its list price.
 6. Dropping a feature never raises the price, and stopping never costs more than finishing.
 7. A change, a report or a payment that's refused changes nothing.
 

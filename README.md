@@ -170,8 +170,9 @@ These are proved of every call to the library that returns.
 The proofs stop at the `Statement` and the `Repricing` that the library returns. These are only
 tested:
 
-- Which share gets a spare cent, how a change's discount is divided among its new tasks, and the
-  order of the milestones after a change.
+- Which share gets a spare cent, how a change's discount is divided among the tasks that it orders,
+  and how much less is given when canceled work can't take its share.
+- That a change keeps the milestones in order, without leaving one out or repeating it.
 - Whether a task in the project is labeled needed or reusable, and whether a feature that has gone
   is labeled dropped or abandoned.
 - Which reason is given for a refusal.
