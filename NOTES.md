@@ -2,28 +2,7 @@
 
 ## Open questions about the spec
 
-- **What makes groundwork "reusable"?** Here it's work that the project needs, though all of the
-  features that needed it when it was begun have gone. The order of the changes doesn't matter. Work
-  that the developer could sell to another client earns this client no credit.
-- **What are the "terms for canceled work"?** Here they're one percentage, charged on the part of a
-  canceled task that wasn't built. It applies to swaps, drops and stopping alike. There's no
-  non-refundable deposit, and no minimum price.
-- **Where may the agreement allow the discount?** Here it chooses one of three: on the bid only, on
-  work that's swapped in, or on all new work. Work that stays in the project never loses it.
-- **How does "abandoned" differ from "dropped"?** Here both are asked for in the same way, and a
-  feature counts as abandoned if work that was built for it is wasted. That's any task that it
-  needed, whenever it was built. So a feature that's dropped before any work turns to abandoned if
-  groundwork that it shared is later built and wasted. So does one that's swapped in and dropped
-  with no work, if it would have reused some. No amount depends on the label.
-- **Should a swap for larger work, once undone, get its whole discount back?** Here it doesn't, since
-  the discount was spread over the larger work. In the example, swapping the shop for booking and
-  straight back costs 210 more than the bid, on top of booking's fee of 430.
-- **Should canceled work come back at no less than its old price?** Here it does, so that dropping
-  and reordering can't cut a price. But a task that was once added at list price and dropped gets no
-  discount in a later swap, and its share isn't passed to new tasks. And a task that was bid above
-  its list price comes back with that premium.
-- **When is the money due once every feature has been dropped?** Here it stays spread over the unpaid
-  milestones that name no feature, such as "Launch", though they'll never be reached.
+None.
 
 ## Rules that must always hold
 
@@ -35,8 +14,34 @@
    never costs more than its list price.
 6. Dropping a feature never raises the price, and stopping never costs more than finishing.
 7. A change, a report or a payment that's refused changes nothing.
+8. While no feature remains, nothing is shown as due at a later milestone.
+9. A feature is never "abandoned" if no work was done while it was in the project.
 
 ## Other rules
+
+The owner has settled these:
+
+- While the project has no feature, all that's owed is one milestone, "Closing", which names no
+  feature and is printed as "Due now". A payment reduces it, and if nothing is owed it isn't there.
+- The milestones that "Closing" stands in for are still repriced and paid off as usual, and are shown
+  again once a feature is added. An agreed milestone that's named "Closing" is an ordinary one.
+- A feature that has gone is "abandoned" if a task that it needs, directly or not, is wasted now, and
+  that task's percentage went up while the feature was in the project. Otherwise it's "dropped". Any
+  rise counts, in any of its times in the project, and a repeated percentage doesn't.
+- Work is "reusable" if the project needs it, though all of the features that needed it when it was
+  begun have gone. The order of the changes doesn't matter. Work that the developer could sell to
+  another client earns this client no credit.
+- The terms for canceled work are one percentage, charged on the part of a canceled task that wasn't
+  built. It applies to swaps, drops and stopping alike. There's no non-refundable deposit, and no
+  minimum price.
+- The agreement allows the discount in one of three scopes: on the bid only, on work that's swapped
+  in, or on all new work. Work that stays in the project never loses it.
+- Each swap is priced on its own. So a swap for larger work, once it's swapped back, doesn't recover
+  its whole discount.
+- Canceled work never comes back below its old price, even where that keeps a premium or leaves a
+  share of the discount unused.
+
+These fill in the details:
 
 - There's one currency, with two decimal places. A finer amount is refused, and never rounded.
 - Fees, carried discounts and what each report of progress earns are rounded down to a cent. So many
@@ -55,6 +60,7 @@
   that it builds on are done.
 - Tasks may need each other, and then come and go together.
 - A milestone that names a feature goes when that feature does, and can only name one from the bid.
-  A milestone that falls to 0 goes too. If money is owed and none remains, it's due at "Balance".
+  A milestone that falls to 0 goes too. If money is owed and none remains, it's due at "Balance",
+  unless no feature remains either.
 - A payment may be more than what's owed. A refund can't be more than what's due.
 - Names are compared exactly, and an unknown field in the file is refused.
