@@ -73,6 +73,8 @@ option or a file that can't be read, and 3 if the output couldn't be written.
   rest is priced as new work, but never below what it cost before.
 - Payments settle the earliest milestones first. After a change, what's owed is spread over the
   remaining milestones in proportion. What was paid above the price is due as a refund.
+- While no feature remains, all that's owed is due now, and the statement shows it as one milestone
+  named `Closing`. If the client adds a feature later, the unpaid milestones return.
 
 ## The library
 

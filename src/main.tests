@@ -10,6 +10,12 @@ fn with_tool(scene: fn()) {
 
 fn example_and(events: Str) -> Text { example.replace("50}}", "50}}, {events}") }
 
+// The example's plan and agreement, with these events in place of its history.
+fn example_with(events: Str) -> Text {
+  (start, _) = example.cut_text(`"history"`)
+  start + `"history": [` + events + "]}"
+}
+
 test "a swap is priced the same as a quote and as history" with scenarios {
   with_tool(() => {
     expect run_command("website.json --drop shop --add booking")
@@ -81,6 +87,93 @@ test "refunds are taken off the payments" with scenarios {
       If the client stops now, they get back 3,900.00.
 
       """)
+  })
+}
+
+test "when the last feature goes, what's owed is due now" with scenarios {
+  with_tool(() => {
+    expect run_command("website.json --drop pages --drop shop") == CommandResult {
+      stdout: """
+        Drop pages, shop
+          Price before              8,000.00
+          Credit for unbuilt work  -4,000.00
+          Cancellation fee            400.00
+          Price after               4,400.00
+
+        Features
+          pages  abandoned
+          shop   abandoned
+
+        Tasks                 Done     Built    Charge
+          design    wasted    100%  1,600.00  1,600.00
+          content   canceled    0%      0.00    120.00
+          payments  wasted    100%  1,200.00  1,200.00
+          catalog   wasted     50%  1,200.00  1,320.00
+          checkout  canceled    0%      0.00    160.00
+
+        Payments
+          Received       3,000.00
+          Due now        1,400.00
+          Revised price  4,400.00
+
+        If the client stops now, they owe 1,400.00.
+
+        """,
+    }
+  })
+}
+
+test "--json shows the closing payment, less what's been paid since" with scenarios {
+  with_tool(() => {
+    input = example_and(`{"change": {"drop": ["pages", "shop"]}}, {"payment": 1000}`)
+    expect run_command("--json", input: input).stdout.ends_with(
+      `"revised_price":4400.00,"paid":4000.00,"refunded":0.00,"refund_due":0.00,`
+        + `"milestones":[{"name":"Closing","amount":400.00}],"due_on_stopping":400.00}}`
+        + "\n"
+    )
+  })
+}
+
+test "nothing is due now from a client who has paid more than the ended project cost"
+    with scenarios {
+  with_tool(() => {
+    input = example_with(`{"payment": 3000}`)
+    expect run_command("--drop pages --drop shop", input: input).stdout.ends_with("""
+      Payments
+        Received        3,000.00
+        Refund due     -2,200.00
+        Revised price     800.00
+
+      If the client stops now, they get back 2,200.00.
+
+      """)
+  })
+}
+
+test "the unpaid milestones return when the client does" with scenarios {
+  with_tool(() => {
+    input = example_and(`{"change": {"drop": ["pages", "shop"]}}, {"payment": 200}`)
+    expect run_command("--add pages", input: input).stdout.ends_with("""
+      Payments
+        Received       3,200.00
+        Due at Beta      774.00
+        Due at Launch  1,806.00
+        Revised price  5,780.00
+
+      If the client stops now, they owe 1,230.00.
+
+      """)
+  })
+}
+
+test "an agreed milestone that's named Closing is an ordinary one" with scenarios {
+  with_tool(() => {
+    // The payment settles Beta, so that it's the only milestone left.
+    input = example_and(`{"payment": 2000}`).replace("Launch", "Closing")
+    expect run_command("", input: input).stdout.contains("\n  Due at Closing  3,000.00\n")
+
+    expect run_command("--drop pages --drop shop", input: example.replace("Launch", "Closing"))
+      == run_command("website.json --drop pages --drop shop")
   })
 }
 

@@ -136,6 +136,13 @@ fn Model.price(self) -> Int { List.filled_by(task_count, i => @charge(i)).sum() 
 
 fn Model.held(self) -> Int { @paid - @refunded }
 
+// Once every feature has gone, the client is shown one payment in place of the milestones.
+fn Model.shown_milestones(self) -> List<ModelMilestone> {
+  if @has_feature.has(true) { return @milestones }
+  if @price() <= @held() { return [] }
+  [ModelMilestone { name: "Closing", cents: @price() - @held() }]
+}
+
 fn Model.feature_status(self, feature: Int) -> FeatureStatus {
   if @has_feature[feature] { return :included }
   for i in 0..task_count {
@@ -337,7 +344,7 @@ fn expect_same(project: Project, model: Model) {
   expect statement.features.map(feature => (feature.name, feature.status))
     == listed.map(i => ("f{i}", model.feature_status(i)))
 
-  expect statement.milestones == model.milestones.map(due => due.in_money())
+  expect statement.milestones == model.shown_milestones().map(due => due.in_money())
   expect (statement.paid.units, statement.refunded.units) == (model.paid, model.refunded)
   expect statement.revised_price.units == model.price()
   expect statement.refund_due.units == max(model.held() - model.price(), 0)

@@ -87,9 +87,11 @@ fn task_section(statement: Statement) -> Text {
 }
 
 fn payment_section(statement: Statement) -> Text {
+  has_ended = statement.has_ended()
   var rows: List<List<Text>> = [row("Received", statement.paid)]
   for milestone in statement.milestones {
-    rows.push(row("Due at {milestone.name}", milestone.amount))
+    label = if has_ended { "Due now" } else { "Due at {milestone.name}" }
+    rows.push(row(label, milestone.amount))
   }
 
   if statement.refunded > 0 { rows.push(row("Refunded", -statement.refunded)) }

@@ -39,6 +39,16 @@ pub data Statement {
   due_on_stopping: Money,  // This is negative if the client would get money back.
 }
 
+// Whether no feature remains. Then the only milestone there can be is "Closing", which is due now.
+pub fn Statement.has_ended(self) -> Bool { not @features.any(entry => entry.status is :included) }
+
+// Whether all that's owed is in one closing payment, or there's none because nothing is.
+spec fn is_closing(milestones: [Milestone], owed: Money) -> Bool {
+  milestones.size == (if owed > 0 { 1 } else { 0 }) and every milestone in milestones {
+    milestone.name == "Closing" and milestone.feature is none and milestone.amount == owed
+  }
+}
+
 // Whether the entries are the features that have ever been in the project, in the plan's order, and
 // just those that are in it now are shown as included.
 spec fn lists_features(entries: [FeatureEntry], project: Project, count: Int) -> Bool {
@@ -75,7 +85,18 @@ pub fn Statement.new(project: Project) -> Statement {
   claim result.paid == project.schedule.paid and result.refunded == project.schedule.refunded
   claim result.paid + total(result.milestones) - result.refunded - result.refund_due
     == result.revised_price
-  claim result.milestones == project.schedule.milestones
+  claim result.has_ended() == not project.has_feature.has(true)
+  claim if project.has_feature.has(true) {
+    result.milestones == project.schedule.milestones
+  } else {
+    is_closing(result.milestones, result.revised_price - result.paid + result.refunded)
+  }
+
+  // A client who has dropped everything is billed just what it costs to stop.
+  claim if result.has_ended() {
+    total(result.milestones) - result.refund_due == result.due_on_stopping
+  }
+
   claim result.refund_due == 0 or (result.refund_due > 0 and total(result.milestones) == 0)
   claim result.tasks.sum(task => task.built) <= settlement <= result.revised_price
   claim settlement.units == project.ledger.cents_to_stop()
@@ -89,9 +110,17 @@ pub fn Statement.new(project: Project) -> Statement {
     paid: project.schedule.paid,
     refunded: project.schedule.refunded,
     refund_due: project.schedule.refund_due(),
-    milestones: project.schedule.milestones,
+    milestones: milestones_due(project),
     due_on_stopping: project.due_on_stopping(),
   }
+}
+
+// With no feature left, no milestone will be reached. The schedule still keeps them, since the
+// client may come back.
+fn milestones_due(project: Project) -> List<Milestone> {
+  if project.has_feature.has(true) { return project.schedule.milestones }
+  owed = project.schedule.balance_at(project.price())
+  if owed > 0 { [Milestone { name: "Closing", amount: owed }] } else { [] }
 }
 
 fn feature_entries(project: Project) -> List<FeatureEntry> {

@@ -1,3 +1,4 @@
+import ./plan { Feature, Plan }
 import ./project { Change }
 import ./website { halfway_website, website_agreement, website_plan }
 
@@ -86,4 +87,39 @@ test "a dropped feature is abandoned once work that it needed is wasted, wheneve
 
   _ = project.rescope(Change { drop: ["pages"] })
   expect feature_summary(project) == "pages abandoned, shop abandoned"
+}
+
+test "when no feature remains, what's owed is one closing payment, until it's paid" {
+  (payment, owed, refund_due) =
+    each((Money(0), Money(1400), Money(0)), (1399.99, 0.01, 0), (1400, 0, 0), (1400.01, 0, 0.01))
+  var project = halfway_website()
+  _ = project.rescope(Change { drop: ["pages", "shop"] })
+  project.record_payment(payment)
+
+  statement = Statement(project)
+  expect statement.has_ended() and statement.refund_due == refund_due
+  expect statement.milestones
+    == [Milestone { name: "Closing", amount: owed }].filter(due => due.amount > 0)
+}
+
+test "the closing payment stands in for the balance, when every milestone went with its feature" {
+  var agreement = website_agreement()
+  for edit milestone in agreement.milestones { milestone.feature = "shop" }
+  var project = Project(website_plan(), agreement)
+  _ = project.rescope(Change { drop: ["pages", "shop"] })
+  expect Statement(project).milestones == [Milestone { name: "Closing", amount: 800 }]
+
+  _ = project.rescope(Change { add: ["pages"] })
+  expect Statement(project).milestones == [Milestone { name: "Balance", amount: 4020 }]
+}
+
+test "a project hasn't ended while it has a feature, even one that needs no work" {
+  plan = website_plan()
+  features = plan.features + [Feature { name: "advice", needs: [] }]
+  var project = Project(Plan(plan.tasks, features), website_agreement())
+  _ = project.rescope(Change { drop: ["pages", "shop"], add: ["advice"] })
+
+  statement = Statement(project)
+  expect not statement.has_ended()
+  expect statement.milestones.map(due => due.name) == ["Deposit", "Beta", "Launch"]
 }
