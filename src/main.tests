@@ -177,6 +177,43 @@ test "an agreed milestone that's named Closing is an ordinary one" with scenario
   })
 }
 
+test "a feature is abandoned only for its own lost work, and no amount depends on that"
+    with scenarios {
+  with_tool(() => {
+    swap = `{"change": {"drop": ["shop"], "add": ["booking"]}}`
+    half_built = `{"progress": {"payments": 50}}`
+    drop_shop = `{"change": {"drop": ["shop"]}}`
+    (last_drop, input, features, payments) = each(
+      (
+        "booking",
+        example_and(swap + `, {"progress": {"payments": 100}}`),
+        "  pages    included\n  shop     abandoned\n  booking  dropped\n",
+        "  Due at Beta    1,164.00\n  Due at Launch  1,746.00\n  Revised price  5,910.00\n",
+      ),
+      (
+        "booking",
+        example_with("{half_built}, {swap}, " + `{"progress": {"payments": 60}}`),
+        "  pages    included\n  shop     abandoned\n  booking  abandoned\n",
+        "  Due at Beta     1,092.00\n  Due at Launch   1,638.00\n  Revised price   4,368.00\n",
+      ),
+      (
+        "pages",
+        example_with(drop_shop + `, {"progress": {"design": 100}}`),
+        "  pages  abandoned\n  shop   dropped\n",
+        "  Received           0.00\n  Due now        2,240.00\n  Revised price  2,240.00\n",
+      ),
+      (
+        "shop",
+        example_with("{half_built}, {drop_shop}, " + `{"change": {"add": ["shop"]}}`),
+        "  pages  included\n  shop   abandoned\n",
+        "  Due at Beta       993.75\n  Due at Launch   1,490.62\n  Revised price   3,975.00\n",
+      ),
+    )
+    output = run_command("--drop {last_drop}", input: input).stdout
+    expect output.contains("\nFeatures\n{features}\n") and output.contains(payments)
+  })
+}
+
 test "a name can't put control characters in the statement" with scenarios {
   with_tool(() => {
     input = example_and(`{"change": {"drop": ["shop"]}}`).replace("shop", `sh\u001bop`)

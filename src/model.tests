@@ -38,7 +38,8 @@ data ModelTask {
   built: Int = 0,
   unbuilt: Int = 0,
   was_ordered: Bool = false,
-  begun_for: List<Int> = [],  // The project's features that needed it when work on it began.
+  begun_for: List<Int> = [],      // The project's features that needed it when work on it began.
+  rose_during: Set<Int> = Set(),  // Each feature that was in the project when `done` went up.
 }
 
 data ModelMilestone { name: Text, cents: Int, feature: Text? = none }
@@ -146,7 +147,8 @@ fn Model.shown_milestones(self) -> List<ModelMilestone> {
 fn Model.feature_status(self, feature: Int) -> FeatureStatus {
   if @has_feature[feature] { return :included }
   for i in 0..task_count {
-    if @bid.feature_needs(feature, i) and @task_status(i) is :wasted { return :abandoned }
+    is_lost = @bid.feature_needs(feature, i) and @task_status(i) is :wasted
+    if is_lost and @tasks[i].rose_during.has(feature) { return :abandoned }
   }
 
   :dropped
@@ -169,6 +171,10 @@ fn Model.work(edit self, i: Int, done: Int) -> Bool {
     @tasks[i].begun_for = List
       .filled_by(feature_count, feature => feature)
       .filter(feature => @has_feature[feature] and @bid.feature_needs(feature, i))
+  }
+
+  for feature, is_included in @has_feature {
+    if is_included { @tasks[i].rose_during.add(feature) }
   }
 
   edit task = @tasks[i]

@@ -35,6 +35,7 @@ pub type Plan {
   feature_numbers: Map<Text, Size>,
   task_needs: List<List<Size>>,
   feature_needs: List<List<Size>>,
+  needed_by: graph.Graph,  // Leads from each task to those that build on it.
 }
   claim @task_needs.size == @tasks.size and @feature_needs.size == @features.size
 
@@ -109,7 +110,12 @@ pub fn Plan.new(take tasks: List<Task>, take features: List<Feature>) -> Plan {
 
   task_needs = tasks.map(task => numbers_of(task.needs, task_numbers))
   feature_needs = features.map(feature => numbers_of(feature.needs, task_numbers))
-  Plan { tasks, features, task_numbers, feature_numbers, task_needs, feature_needs }
+  needed_by = graph.Graph
+    .of(task_needs, (edges, needs) => {
+      for task in needs { edges.add(task) }
+    })
+    .reversed()
+  Plan { tasks, features, task_numbers, feature_numbers, task_needs, feature_needs, needed_by }
 }
 
 fn numbers_of(names: [Text], task_numbers: Map<Text, Size>) -> List<Size> {
@@ -195,13 +201,9 @@ pub fn Plan.tasks_needed(self, has_feature: [Bool]) -> List<Bool> {
   is_needed
 }
 
-// Given a flag for each task, returns a flag for each feature, which is set if it needs a flagged
-// task, directly or through other tasks.
-pub fn Plan.features_needing(self, is_flagged: [Bool]) -> List<Bool> {
-  leads_to_flagged = graph.Graph
-    .of(@task_needs, (edges, needs) => {
-      for task in needs { edges.add(task) }
-    })
-    .ancestors(is_flagged)
-  @feature_needs.map(needs => needs.any(task => leads_to_flagged[task]))
+// Returns a flag for each feature, which is set if it needs one of these tasks, directly or through
+// other tasks.
+pub fn Plan.features_needing(self, tasks: [Int]) -> List<Bool> {
+  leads_to_one = @needed_by.reached(tasks)
+  @feature_needs.map(needs => needs.any(task => leads_to_one[task]))
 }

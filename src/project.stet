@@ -34,8 +34,12 @@ pub ProjectError is Shown {
   }
 }
 
-// The time from the bid or a change up to the next change, and the tasks that were begun in it.
-data Stage { has_feature: List<Bool>, tasks_begun: List<Size> = [] }
+// The time from the bid or a change up to the next change, and the work that was done in it.
+data Stage {
+  has_feature: List<Bool>,
+  tasks_begun: List<Size> = [],
+  tasks_advanced: List<Size> = [],  // A task is listed each time that its percentage goes up.
+}
 
 pub type Project {
   pub readonly plan: Plan,
@@ -173,6 +177,21 @@ pub fn Project.reusable_tasks(self) -> List<Bool> {
   is_reusable
 }
 
+// A flag for each feature, which is set if it needs a task that's wasted now, and that task's
+// percentage went up while the feature was in the project.
+pub fn Project.features_with_lost_work(self) -> List<Bool> {
+  var has_lost_work = List.filled(@has_feature.size, false)
+  for stage in @stages {
+    lost = stage.tasks_advanced.filter(task => @ledger.lines[task].is_wasted())
+    if lost.is_empty() { continue }
+    for feature, needs_lost_task in @plan.features_needing(lost) {
+      if needs_lost_task and stage.has_feature[feature] { has_lost_work[feature] = true }
+    }
+  }
+
+  has_lost_work
+}
+
 // Records how much of a task is done in all.
 pub fn Project.record_progress(edit self, task: Str, percent_done: Percent) {
   claim if fails { identical(self, old self) }
@@ -200,7 +219,9 @@ pub fn Project.record_progress(edit self, task: Str, percent_done: Percent) {
   if percent_done == line.percent_done { return }
   if not line.is_in_scope() { fail ProjectError.task_not_needed(task) }
   if percent_done < line.percent_done { fail ProjectError.progress_undone(task, line.percent_done) }
-  if line.percent_done == 0 { @stages[@stages.size - 1].tasks_begun.push(number) }
+  edit stage = @stages[@stages.size - 1]
+  if line.percent_done == 0 { stage.tasks_begun.push(number) }
+  stage.tasks_advanced.push(number)
   @ledger.advance(number, percent_done)
 }
 

@@ -6,8 +6,8 @@ import ./schedule { Milestone, total }
 
 pub type FeatureStatus =
   | included   // It's part of the project.
-  | dropped    // It has gone, and no work on it was lost.
-  | abandoned  // It has gone, and some of the work that it needed is wasted.
+  | dropped    // It has gone, and no work that was done for it while it was ordered is wasted.
+  | abandoned  // It has gone, and some work that was done for it while it was ordered is wasted.
 
 pub type TaskStatus =
   | needed    // It's part of the project.
@@ -126,7 +126,7 @@ fn milestones_due(project: Project) -> List<Milestone> {
 fn feature_entries(project: Project) -> List<FeatureEntry> {
   claim lists_features(result, project, project.plan.features.size)
 
-  has_waste = project.plan.features_needing(project.ledger.lines.map(line => line.is_wasted()))
+  has_lost_work = project.features_with_lost_work()
   var entries = List<FeatureEntry>()
   for i, feature in project.plan.features {
     invariant lists_features(entries, project, i)
@@ -134,14 +134,14 @@ fn feature_entries(project: Project) -> List<FeatureEntry> {
     if not project.had_feature[i] { continue }
     entries.push(FeatureEntry {
       name: feature.name,
-      status: feature_status(project.has_feature[i], has_waste[i]),
+      status: feature_status(project.has_feature[i], has_lost_work[i]),
     })
   }
 
   entries
 }
 
-table feature_status(is_included: Bool, has_waste: Bool) -> FeatureStatus {
+table feature_status(is_included: Bool, has_lost_work: Bool) -> FeatureStatus {
   true  | _     => :included
   false | false => :dropped
   false | true  => :abandoned

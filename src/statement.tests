@@ -78,15 +78,67 @@ test "a feature stays on the statement through later changes" {
   expect feature_summary(project) == "pages dropped, shop abandoned, booking included"
 }
 
-// This is an open question in NOTES.md.
-test "a dropped feature is abandoned once work that it needed is wasted, whenever that was built" {
+test "a feature isn't abandoned for work that was done after it had gone" {
   var project = Project(website_plan(), website_agreement())
   _ = project.rescope(Change { drop: ["shop"] })
   project.record_progress("design", 100)
   expect feature_summary(project) == "pages included, shop dropped"
 
   _ = project.rescope(Change { drop: ["pages"] })
-  expect feature_summary(project) == "pages abandoned, shop abandoned"
+  expect feature_summary(project) == "pages abandoned, shop dropped"
+}
+
+test "a feature isn't abandoned for work that was done before it came, even if that's reported again" {
+  var project = halfway_website()
+  _ = project.rescope(Change { drop: ["shop"], add: ["booking"] })
+  if each(false, true) { project.record_progress("payments", 100) }
+  _ = project.rescope(Change { drop: ["booking"] })
+  expect feature_summary(project) == "pages included, shop abandoned, booking dropped"
+  expect task_summary(project).starts_with("design needed, content needed, payments wasted, ")
+}
+
+test "any rise in a wasted task counts, and not only the first" {
+  var project = Project(website_plan(), website_agreement())
+  project.record_progress("payments", 50)
+  _ = project.rescope(Change { drop: ["shop"], add: ["booking"] })
+  project.record_progress("payments", 60)
+  _ = project.rescope(Change { drop: ["booking"] })
+  expect feature_summary(project) == "pages included, shop abandoned, booking abandoned"
+}
+
+test "each of a feature's times in the project counts, and the time between them doesn't" {
+  (steps_before_work, status) = each((0, "abandoned"), (1, "dropped"), (2, "abandoned"))
+  var project = Project(website_plan(), website_agreement())
+  for i, change in [
+    Change { drop: ["shop"] },
+    Change { add: ["shop"] },
+    Change { drop: ["shop", "pages"] },
+  ] {
+    if i == steps_before_work { project.record_progress("design", 50) }
+    _ = project.rescope(change)
+  }
+
+  expect feature_summary(project) == "pages abandoned, shop {status}"
+}
+
+test "a feature is abandoned only if one task was needed by it, worked on in its time and wasted" {
+  var project = Project(website_plan(), website_agreement())
+  project.record_progress("payments", 50)
+  _ = project.rescope(Change { add: ["booking"] })
+  project.record_progress("design", 50)   // Booking needs this, but it isn't wasted.
+  project.record_progress("catalog", 50)  // This is wasted, but booking doesn't need it.
+  _ = project.rescope(Change { drop: ["shop", "booking"] })
+  expect feature_summary(project) == "pages included, shop abandoned, booking dropped"
+}
+
+test "a feature stops being abandoned when its lost work is put to use" {
+  var project = Project(website_plan(), website_agreement())
+  project.record_progress("payments", 50)
+  _ = project.rescope(Change { drop: ["shop"] })
+  expect feature_summary(project) == "pages included, shop abandoned"
+
+  _ = project.rescope(Change { add: ["booking"] })
+  expect feature_summary(project) == "pages included, shop dropped, booking included"
 }
 
 test "when no feature remains, what's owed is one closing payment, until it's paid" {

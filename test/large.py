@@ -37,15 +37,26 @@ tasks += [{"name": f"t{i}", "list_price": 10, "needs": [f"g{chain - 1}"]} for i 
 history = [{"progress": {f"g{i}": 50}} for i in range(chain)]
 for i in range(swaps):
     history += [{"change": {"drop": [f"f{i}"], "add": [f"f{i + 1}"]}}, {"payment": 1000}]
-statement = statement_of({
+project = {
     "tasks": tasks,
     "features": [{"name": f"f{i}", "needs": [f"t{i}"]} for i in range(swaps + 1)],
     "agreement": agreement(["f0"], [8] + [800] * (chain // 100), fee_percent=0),
-    "history": history,
-})
+}
+statement = statement_of({**project, "history": history})
 assert statement["revised_price"] == 8 * (chain + 1)
 assert statement["due_on_stopping"] == 4 * chain - 1000 * swaps
 assert sum(task["status"] == "reusable" for task in statement["tasks"]) == chain
+
+# The same project, with some groundwork done before every other swap, ends with no feature.
+history = []
+for i in range(swaps):
+    history += [{"progress": {f"g{i}": 50 if i % 2 == 0 else 0}}]
+    history += [{"change": {"drop": [f"f{i}"], "add": [f"f{i + 1}"]}}]
+history += [{"change": {"drop": [f"f{swaps}"]}}]
+statement = statement_of({**project, "history": history})
+assert statement["milestones"] == [{"name": "Closing", "amount": 4 * swaps // 2}]
+statuses = [feature["status"] for feature in statement["features"]]
+assert statuses == ["abandoned", "dropped"] * (swaps // 2) + ["dropped"]
 
 # The highest bid for the cheapest task, and then the dearest addition, nearly double the limit.
 statement = statement_of({
