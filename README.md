@@ -117,6 +117,9 @@ fn main() {
 
 That prints `5000.00, or 600.00 to stop`.
 
+Bill from the statement's `milestones`. Once `statement.has_ended()`, the project's own `schedule`
+still holds the milestones that would return with a new feature, and not the closing payment.
+
 ## What's proved, and what's tested
 
 These are proved of every call to the library that returns.
@@ -160,14 +163,19 @@ These are proved of every call to the library that returns.
 
 - Payments received plus remaining milestones, less any refund, equal the revised price. There's
   never both a refund and a milestone due.
-- A payment settles the earliest milestones first. After a change, each milestone that remains has
-  its proportion of what's owed, to within a cent.
-- A milestone keeps its name and its feature, and none is ever due for a feature that has gone.
+- In the project's schedule, a payment settles the earliest milestones first. After a change, each
+  milestone that remains has its proportion of what's owed, to within a cent.
+- A milestone there keeps its name and its feature, and none is ever due for a feature that has gone.
+- While there's a feature, the statement shows the schedule's milestones. While there's none, it
+  shows just `Closing`, for all that's owed, or no milestone if nothing is. That's the same amount as
+  is due on stopping.
 
 **The statement**
 
 - It lists each feature and task that was ever ordered, once, with each task's own figures. It says
   which of them are in the project, and which tasks are wasted.
+- A feature is never shown as abandoned unless some task that's wasted now had its percentage go up
+  while that feature was in the project.
 
 The proofs stop at the `Statement` and the `Repricing` that the library returns. These are only
 tested:
@@ -175,10 +183,12 @@ tested:
 - Which share gets a spare cent, how a change's discount is divided among the tasks that it orders,
   and how much less is given when canceled work can't take its share.
 - That a change keeps the milestones in order, without leaving one out or repeating it.
-- Whether a task in the project is labeled needed or reusable, and whether a feature that has gone
-  is labeled dropped or abandoned.
+- Whether a task in the project is labeled needed or reusable.
+- That an abandoned feature needs the wasted task, and that every feature that has gone and lost
+  such work is labeled abandoned.
 - Which reason is given for a refusal.
-- Reading the file, replaying its history, the options, and printing as text or JSON.
+- Reading the file, replaying its history, the options, and printing as text or JSON, which includes
+  the row `Due now`.
 
 Generated projects are compared with a slow model, on every figure and label of the statement and of
 each change. The printed rows of generated histories are added up, and a script runs a project of

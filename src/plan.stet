@@ -204,6 +204,7 @@ pub fn Plan.tasks_needed(self, has_feature: [Bool]) -> List<Bool> {
 // Returns a flag for each feature, which is set if it needs one of these tasks, directly or through
 // other tasks.
 pub fn Plan.features_needing(self, tasks: [Int]) -> List<Bool> {
+  // allow(slow-guard): the search visits each of these tasks anyway.
   leads_to_one = @needed_by.reached(tasks)
   @feature_needs.map(needs => needs.any(task => leads_to_one[task]))
 }

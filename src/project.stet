@@ -60,6 +60,7 @@ pub type Project {
     if line.is_in_scope() { @plan.is_essential(task, @has_feature) }
   }
 
+  claim if not @has_feature.has(true) { not @ledger.scope().has(true) }
   claim @schedule.price == @ledger.total()
   claim @stages.size > 0 and @stages[@stages.size - 1].has_feature == @has_feature
 
@@ -90,6 +91,33 @@ pub type Project {
         and @ledger.lines[task].percent_done >= line.percent_done
     }
   }
+
+  // Work is noted for a feature exactly when a percentage goes up while it's in the project.
+  claim every pub method {
+    every feature in 0..@plan.features.size {
+      every task, line in (old self).ledger.lines {
+        has_risen = @ledger.lines[task].percent_done > line.percent_done
+        @rose_during(task, feature)
+          == ((old self).rose_during(task, feature) or (has_risen and (old @has_feature)[feature]))
+      }
+    }
+  }
+
+// Whether this task's percentage has gone up at some time when this feature was in the project.
+pub spec fn Project.rose_during(self, task: Int, feature: Int) -> Bool {
+  any stage in @stages { stage.saw_rise(task, feature) }
+}
+
+spec fn Stage.saw_rise(self, task: Int, feature: Int) -> Bool {
+  @has_feature.get(feature) == true and any advanced in @tasks_advanced { advanced == task }
+}
+
+// Whether a task that's wasted now was worked on while this feature was in the project.
+pub spec fn Project.saw_wasted_work(self, feature: Int) -> Bool {
+  any task, line in @ledger.lines {
+    not line.is_in_scope() and line.percent_done > 0 and @rose_during(task, feature)
+  }
+}
 
 // Whether the plan offers a feature with this name.
 spec fn offers(plan: Plan, name: Str) -> Bool {
@@ -131,6 +159,10 @@ pub fn Project.new(take plan: Plan, agreement: Agreement) -> Project {
     result.has_feature == is_agreed and result.had_feature == is_agreed
   }
 
+  claim if succeeds {
+    every task: Int, feature: Int { not result.rose_during(task, feature) }
+  }
+
   claim if succeeds { result.schedule.paid == 0 and result.schedule.refunded == 0 }
   claim if succeeds {
     result.schedule.milestones == agreement.milestones.filter(milestone => milestone.amount > 0)
@@ -157,6 +189,7 @@ pub fn Project.price(self) -> Money { @schedule.price }
 // What the client has to pay to stop now. It's negative if they'd get money back.
 pub fn Project.due_on_stopping(self) -> Money {
   claim (@schedule.paid - @schedule.refunded + result).units == @ledger.cents_to_stop()
+  claim if not @has_feature.has(true) { result == @schedule.balance_at(@price()) }
 
   @schedule.balance_at(@ledger.stop_price())
 }
@@ -180,6 +213,11 @@ pub fn Project.reusable_tasks(self) -> List<Bool> {
 // A flag for each feature, which is set if it needs a task that's wasted now, and that task's
 // percentage went up while the feature was in the project.
 pub fn Project.features_with_lost_work(self) -> List<Bool> {
+  claim result.size == @has_feature.size
+  claim every feature, is_flagged in result {
+    if is_flagged { @saw_wasted_work(feature) }
+  }
+
   var has_lost_work = List.filled(@has_feature.size, false)
   for stage in @stages {
     lost = stage.tasks_advanced.filter(task => @ledger.lines[task].is_wasted())

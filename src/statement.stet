@@ -58,6 +58,17 @@ spec fn lists_features(entries: [FeatureEntry], project: Project, count: Int) ->
       .map(i => (project.plan.features[i].name, project.has_feature[i]))
 }
 
+// Whether each feature that's shown as abandoned was in the project while wasted work was done.
+spec fn blames_fairly(entries: [FeatureEntry], project: Project) -> Bool {
+  every entry in entries {
+    if entry.status is :abandoned {
+      any i, feature in project.plan.features {
+        feature.name == entry.name and project.saw_wasted_work(i)
+      }
+    }
+  }
+}
+
 // Whether this entry shows this task's own figures. It leaves open whether a task that's in the
 // project is `needed` or `reusable`.
 spec fn shows_task(entry: TaskEntry, project: Project, task: Int) -> Bool {
@@ -101,6 +112,7 @@ pub fn Statement.new(project: Project) -> Statement {
   claim result.tasks.sum(task => task.built) <= settlement <= result.revised_price
   claim settlement.units == project.ledger.cents_to_stop()
   claim lists_features(result.features, project, project.plan.features.size)
+  claim blames_fairly(result.features, project)
   claim lists_tasks(result.tasks, project, project.plan.tasks.size)
 
   Statement {
@@ -125,11 +137,13 @@ fn milestones_due(project: Project) -> List<Milestone> {
 
 fn feature_entries(project: Project) -> List<FeatureEntry> {
   claim lists_features(result, project, project.plan.features.size)
+  claim blames_fairly(result, project)
 
   has_lost_work = project.features_with_lost_work()
   var entries = List<FeatureEntry>()
   for i, feature in project.plan.features {
     invariant lists_features(entries, project, i)
+    invariant blames_fairly(entries, project)
 
     if not project.had_feature[i] { continue }
     entries.push(FeatureEntry {
