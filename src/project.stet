@@ -343,6 +343,11 @@ pub fn Project.rescope(edit self, change: Change) -> Repricing {
     is_wanted[feature] = true
   }
 
+  // A feature that isn't dropped stays, and so may its milestones.
+  prove every i, feature in @plan.features {
+    if @has_feature[i] and not change.drop.has(feature.name) { is_wanted[i] }
+  }
+
   prove if change.add.is_empty() { @plan.covers(@ledger.scope(), is_wanted) }
   repricing = @ledger.rescope(@plan.tasks_needed(is_wanted))
   @schedule.reprice(repricing.new_price(), Set.of(change.drop))
