@@ -16,6 +16,10 @@ None.
 7. A change, a report or a payment that's refused changes nothing.
 8. While no feature remains, nothing is shown as due at a later milestone.
 9. A feature is never "abandoned" if no work was done while it was in the project.
+10. An agreed price is the revised price, to the cent.
+11. A concession never grows: `conceded` is never negative, and only a change with a price can raise it.
+12. No concession touches what built work has already earned, and neither the price nor the total cost
+    of stopping is ever below that.
 
 ## Other rules
 
@@ -32,14 +36,25 @@ The owner has settled these:
   begun have gone. The order of the changes doesn't matter. Work that the developer could sell to
   another client earns this client no credit.
 - The terms for canceled work are one percentage, charged on the part of a canceled task that wasn't
-  built. It applies to swaps, drops and stopping alike. There's no non-refundable deposit, and no
-  minimum price.
+  built. It applies to swaps, drops and stopping alike, and only a concession reduces the fee.
+  There's no non-refundable deposit, and no minimum price.
 - The agreement allows the discount in one of three scopes: on the bid only, on work that's swapped
   in, or on all new work. Work that stays in the project never loses it.
 - Each swap is priced on its own. So a swap for larger work, once it's swapped back, doesn't recover
   its whole discount.
 - Canceled work never comes back below its old price, even where that keeps a premium or leaves a
   share of the discount unused.
+- A change may have an agreed price for the whole project, from what's built in all up to its quote.
+  The quote less that price is the concession. It comes off the unbuilt price of the tasks that the
+  change orders, then the fees still charged on all canceled tasks, then the unbuilt price of the
+  other tasks. Each is used up before the next, and within each it's shared in proportion.
+- A concession belongs to the work that it came off. Progress, credits, fees and stopping go by the
+  reduced prices, and a reduced fee stays reduced. New work and its discount are always what they'd be
+  had no price ever been agreed.
+- So a canceled task that's ordered again loses the concession on its unbuilt part. Only the fee that's
+  still charged is waived, and its built part keeps its charge.
+- A change may have milestones, which replace all unpaid ones. It's refused if they name a feature that
+  isn't in the project after it, if no feature remains, or if they don't add up to what's then owed.
 
 These fill in the details:
 
@@ -59,8 +74,11 @@ These fill in the details:
 - Progress can't go down, or be made on a task that nothing needs. It may be made before the tasks
   that it builds on are done.
 - Tasks may need each other, and then come and go together.
-- A milestone that names a feature goes when that feature does, and can only name one from the bid.
-  A milestone that falls to 0 goes too. If money is owed and none remains, it's due at "Balance",
-  unless no feature remains either.
+- A milestone that names a feature goes when that feature does, and the agreement's can only name
+  one from the bid. A milestone that falls to 0 goes too. If money is owed and none remains, it's due
+  at "Balance", unless no feature remains either.
+- An empty list of milestones on a change counts as given, so it's accepted only if a feature remains
+  and nothing is owed. A milestone of 0 still has to name a feature of the project, if it names one.
+- A negative price on a change is malformed. Its only upper limit is the quote.
 - A payment may be more than what's owed. A refund can't be more than what's due.
 - Names are compared exactly, and an unknown field in the file is refused.
