@@ -110,9 +110,9 @@ pub fn Ledger.price(self) -> Money {
   @lines.sum(line => line.charge(@terms.cancellation_fee_percent))
 }
 
-// All that's built, and the fee on each task's unbuilt price, rounded down to a cent.
+// All that's built, and the fee on each task's unbuilt price.
 pub spec fn Ledger.cents_to_stop(self) -> Int {
-  @lines.sum(line => line.built.units + line.unbuilt.units * @terms.cancellation_fee_percent / 100)
+  @lines.sum(line => line.built.units + line.fee_cents(@terms.cancellation_fee_percent))
 }
 
 // What the project costs in all, if the client stops now.

@@ -14,19 +14,28 @@ pub type Line {
   pub readonly percent_done: Percent = 0,
   pub readonly built: Amount = 0,
   pub readonly unbuilt: Amount = 0,
-  // What the task cost when work on it began. Ordering it again can only raise its price from
-  // there.
+  // The standard price is what those two would be had no concession ever been made. New work and
+  // its discount go by it, so that a concession never passes to other work.
+  pub readonly standard_built: Amount = 0,
+  pub readonly standard_unbuilt: Amount = 0,
+  // What concessions have left of the fee, since the task was last canceled.
+  pub readonly reduced_fee: Amount? = none,
+  // The standard price when work on the task began. Ordering it again can only raise that.
   pub readonly starting_price: ProofOnly<Money> = proof_only(0),
 }
-  claim if @percent_done == 0 { @built == 0 }
-  claim if @percent_done == 100 { @unbuilt == 0 }
-  claim if @standing is :unordered { @percent_done == 0 and @unbuilt == 0 }
+  claim if @percent_done == 0 { @standard_built == 0 }
+  claim if @percent_done == 100 { @standard_unbuilt == 0 }
+  claim if @standing is :unordered { @percent_done == 0 and @standard_unbuilt == 0 }
+  claim @built <= @standard_built and @unbuilt <= @standard_unbuilt
+  claim @standing is :canceled or @reduced_fee is none
 
-  // Built work has earned no more than its percentage of the task's price. Nor has it earned less
-  // than that percentage of the starting price, but for rounding of under a cent in each report.
-  claim @built.units * 100 <= (@built.units + @unbuilt.units) * @percent_done
-  claim (@built.units + @percent_done) * 100 >= @starting_price.units * @percent_done
-  claim @starting_price <= @built + @unbuilt
+  // Concessions aside, built work has earned no more than its percentage of the task's price. Nor
+  // has it earned less than that percentage of the starting price, but for rounding of under a cent
+  // in each report.
+  claim @standard_built.units * 100
+    <= (@standard_built.units + @standard_unbuilt.units) * @percent_done
+  claim (@standard_built.units + @percent_done) * 100 >= @starting_price.units * @percent_done
+  claim @starting_price <= @standard_built + @standard_unbuilt
 
   // No call changes the list price, or the starting price once work has begun.
   claim every method {
@@ -38,7 +47,7 @@ pub fn Line.new(list_price: Amount) -> Line { Line { list_price } }
 
 // A task of the original bid, at its share of the fixed price.
 pub fn Line.in_bid(list_price: Amount, share: Amount) -> Line {
-  Line { list_price, standing: :needed, unbuilt: share }
+  Line { list_price, standing: :needed, unbuilt: share, standard_unbuilt: share }
 }
 
 pub fn Line.is_in_scope(self) -> Bool {
@@ -56,22 +65,29 @@ pub fn Line.unbuilt_list_price(self) -> Money {
   @list_price - fraction_of(@list_price, @percent_done, 100)
 }
 
-// How far below that the client would pay for it.
+// How far below that its standard price is.
 pub fn Line.unbuilt_discount(self) -> Money {
-  claim result >= 0 and @unbuilt + result == max(@unbuilt_list_price(), @unbuilt)
+  claim result >= 0 and @standard_unbuilt + result == max(@unbuilt_list_price(), @standard_unbuilt)
 
-  max(@unbuilt_list_price() - @unbuilt, 0)
+  max(@unbuilt_list_price() - @standard_unbuilt, 0)
+}
+
+// The terms' share of the unbuilt price, rounded down to a cent, unless a concession left less.
+pub spec fn Line.fee_cents(self, fee_percent: Percent) -> Int {
+  by_terms = @unbuilt.units * fee_percent / 100
+  if @reduced_fee is some(reduced) { min(by_terms, reduced.units) } else { by_terms }
 }
 
 pub fn Line.cancellation_fee(self, fee_percent: Percent) -> Money {
-  claim result.units == @unbuilt.units * fee_percent / 100
+  claim result.units == @fee_cents(fee_percent)
 
-  fraction_of(@unbuilt, fee_percent, 100)
+  fee = fraction_of(@unbuilt, fee_percent, 100)
+  if @reduced_fee is some(reduced) { min(fee, reduced) } else { fee }
 }
 
 pub fn Line.charge_if_canceled(self, fee_percent: Percent) -> Money {
   claim @built <= result <= @built + @unbuilt
-  claim result.units == @built.units + @unbuilt.units * fee_percent / 100
+  claim result.units == @built.units + @fee_cents(fee_percent)
 
   @built + @cancellation_fee(fee_percent)
 }
@@ -85,21 +101,43 @@ pub fn Line.charge(self, fee_percent: Percent) -> Money {
   if @is_in_scope() { @built + @unbuilt } else { @charge_if_canceled(fee_percent) }
 }
 
-// Whether a report earned the share of the unbuilt price that it's of the unbuilt work, rounded
-// down to a cent, and changed nothing else.
+// The part of that which built work hasn't earned: the unbuilt price, or the fee if it's canceled.
+pub fn Line.unearned(self, fee_percent: Percent) -> Money {
+  claim result >= 0 and @built + result == @charge(fee_percent)
+
+  if @is_in_scope() { @unbuilt } else { @cancellation_fee(fee_percent) }
+}
+
+// What this task would add to the project's price had no concession ever been made.
+pub fn Line.standard_charge(self, fee_percent: Percent) -> Money {
+  claim result >= @charge(fee_percent)
+  claim result.units
+    == @standard_built.units
+      + @standard_unbuilt.units * (if @is_in_scope() { 100 } else { fee_percent }) / 100
+
+  if @is_in_scope() { return @standard_built + @standard_unbuilt }
+  @standard_built + fraction_of(@standard_unbuilt, fee_percent, 100)
+}
+
+// The share of what was left to earn that the new work is of the work that was left, rounded down.
+spec fn cents_earned(left: Money, was_done: Percent, done: Percent) -> Int {
+  if done > was_done { left.units * (done - was_done) / (100 - was_done) } else { 0 }
+}
+
+// Whether a report earned its share of the unbuilt price, and of the standard one, and changed
+// nothing else.
 pub spec fn is_fair_report(before: Line, after: Line) -> Bool {
-  earned = after.built.units - before.built.units
-  newly_done = after.percent_done - before.percent_done
   after.list_price == before.list_price
     and after.standing == before.standing
+    and after.reduced_fee == before.reduced_fee
+    and after.percent_done >= before.percent_done
     and after.built + after.unbuilt == before.built + before.unbuilt
-    and newly_done >= 0
-    and earned
-      == if newly_done == 0 {
-        0
-      } else {
-        before.unbuilt.units * newly_done / (100 - before.percent_done)
-      }
+    and after.standard_built + after.standard_unbuilt
+      == before.standard_built + before.standard_unbuilt
+    and (after.built - before.built).units
+      == cents_earned(before.unbuilt, before.percent_done, after.percent_done)
+    and (after.standard_built - before.standard_built).units
+      == cents_earned(before.standard_unbuilt, before.percent_done, after.percent_done)
 }
 
 // The work that's been done since the last report earns its share of what was left to earn.
@@ -108,20 +146,25 @@ pub fn Line.advance(edit self, percent_done: Percent) {
   claim @percent_done == percent_done and @standing == old @standing
   claim @built >= old @built and @built + @unbuilt == old @built + old @unbuilt
   claim is_fair_report(old self, self)
-  claim if old @percent_done == 0 and percent_done > 0 { @starting_price == old @unbuilt }
+  claim if old @percent_done == 0 and percent_done > 0 { @starting_price == old @standard_unbuilt }
 
   if percent_done == @percent_done { return }
-  @starting_price = proof_only(if @percent_done == 0 { Money(@unbuilt) } else { @starting_price })
+  @starting_price =
+    proof_only(if @percent_done == 0 { Money(@standard_unbuilt) } else { @starting_price })
   earned = fraction_of(@unbuilt, percent_done - @percent_done, 100 - @percent_done)
+  standard_earned =
+    fraction_of(@standard_unbuilt, percent_done - @percent_done, 100 - @percent_done)
   proof leaves_enough(
-    (@built + @unbuilt).units,
-    @unbuilt.units,
-    earned.units,
+    (@standard_built + @standard_unbuilt).units,
+    @standard_unbuilt.units,
+    standard_earned.units,
     @percent_done,
     percent_done,
   )
   @built += earned
   @unbuilt -= earned
+  @standard_built += standard_earned
+  @standard_unbuilt -= standard_earned
   @percent_done = percent_done
 }
 
@@ -148,17 +191,35 @@ pub fn Line.cancel(edit self) {
 // cheaper than it was, or the client could cut its price by dropping it and asking for it again.
 pub fn Line.quote(self) -> Money {
   claim if @standing is :unordered { result == @list_price }
-  claim result == @unbuilt + @unbuilt_discount()
+  claim result == @standard_unbuilt + @unbuilt_discount()
 
-  max(@unbuilt_list_price(), @unbuilt)
+  max(@unbuilt_list_price(), @standard_unbuilt)
 }
 
 // Brings the task into the project, with up to `discount` off the list price of what isn't built.
+// That part loses any concession that it had.
 pub fn Line.order(edit self, discount: Money) {
   proved require not @is_in_scope(), discount >= 0
   claim @is_in_scope() and @built == old @built and @percent_done == old @percent_done
-  claim old @unbuilt <= @unbuilt <= (old self).quote() <= @unbuilt + discount
+  claim old @standard_unbuilt <= @unbuilt <= (old self).quote() <= @unbuilt + discount
+  claim @unbuilt == @standard_unbuilt
 
-  @unbuilt = max(@unbuilt_list_price() - discount, @unbuilt)
+  @standard_unbuilt = max(@unbuilt_list_price() - discount, @standard_unbuilt)
+  @unbuilt = @standard_unbuilt
+  @reduced_fee = none
   @standing = :needed
+}
+
+// Takes an amount off the unbuilt price, or off the fee if the task is canceled.
+pub fn Line.concede(edit self, amount: Money, fee_percent: Percent) {
+  proved require 0 <= amount <= @unearned(fee_percent)
+  claim @unearned(fee_percent) == (old self).unearned(fee_percent) - amount
+  claim identical(self, Line { ..old self, unbuilt: @unbuilt, reduced_fee: @reduced_fee })
+
+  if amount == 0 { return }
+  if @is_in_scope() {
+    @unbuilt -= amount
+  } else {
+    @reduced_fee = @cancellation_fee(fee_percent) - amount
+  }
 }

@@ -40,3 +40,37 @@ test "canceled work never comes back cheaper" {
 }
 
 test "a task that was never ordered costs nothing" { expect Line(1000).charge(100) == 0 }
+
+test "progress and the fee go by the reduced price, and the standard price carries on without it" {
+  var line = Line.in_bid(1000, 800)
+  line.advance(25)
+  line.concede(300, 10)
+  expect (line.built, line.unbuilt, line.standard_charge(10)) == (200, 300, 800)
+
+  line.advance(50)
+  line.cancel()
+  expect (line.built, line.charge(10), line.standard_charge(10)) == (300, 320, 440)
+}
+
+test "a fee can be reduced again, down to nothing" {
+  var line = Line.in_bid(1000, 800)
+  line.cancel()
+  line.concede(30, 10)
+  expect line.charge(10) == 50 and line.charge_if_canceled(10) == 50
+
+  line.concede(50, 10)
+  expect line.charge(10) == 0 and line.standard_charge(10) == 80
+}
+
+test "a task that's ordered again keeps only the concession on its built part" {
+  var line = Line.in_bid(1000, 800)
+  line.concede(400, 10)
+  line.advance(50)
+  line.cancel()
+  line.concede(20, 10)
+  line.order(500)
+  expect (line.built, line.unbuilt) == (200, 400)
+
+  line.cancel()
+  expect line.cancellation_fee(10) == 40
+}
