@@ -1,4 +1,5 @@
 // The charges for all of a project's tasks, and how a change of scope alters them.
+import ./concession { Reducible, Tier, concession_shares }
 import ./discount {
   DiscountScope, Discounted, Share, allowed_cents, carried_discount, within_limits,
 }
@@ -22,16 +23,25 @@ pub data Repricing {
   new_work: Money = 0,          // The undiscounted price of unbuilt work that's newly needed.
   discount: Money = 0,          // The part of the discount that carries over to that work.
   fee_waived: Money = 0,        // Earlier fees on work that's now ordered again.
+  concession: Money = 0,        // How far the agreed price is below the quote.
 }
 
 pub fn Repricing.new_price(self) -> Money {
-  @old_price - @credit + @cancellation_fee + @new_work - @discount - @fee_waived
+  @old_price - @credit + @cancellation_fee + @new_work - @discount - @fee_waived - @concession
 }
 
 pub data NothingToPrice {}
 
 pub NothingToPrice is Shown {
   fn text(self) -> Text { "the agreed features need no task that has a list price" }
+}
+
+pub data PriceOutOfRange { built: Money, quote: Money }
+
+pub PriceOutOfRange is Shown {
+  fn text(self) -> Text {
+    "the agreed price has to be between the {@built} that's built and the quote of {@quote}"
+  }
 }
 
 // There's one line for each task of the plan, so no task can be charged twice.
@@ -384,4 +394,52 @@ fn rescope_line(
     repricing.new_work += quote
     repricing.discount += quote - line.unbuilt
   }
+}
+
+table tier_of(was_in_scope: Bool, is_in_scope: Bool) -> Tier {
+  false | true  => :ordered_work
+  _     | false => :fees
+  true  | true  => :other_work
+}
+
+// What the project would cost after a change to this scope, if no price is agreed for it.
+pub fn Ledger.quote(self, is_wanted: [Bool]) -> Money {
+  require is_wanted.size == @lines.size
+
+  var ledger = copy self
+  ledger.rescope(is_wanted).new_price()
+}
+
+// Fails unless this price may be agreed for a change to this scope.
+pub fn Ledger.check_price(self, price: Money, is_wanted: [Bool]) {
+  require is_wanted.size == @lines.size
+
+  built = @lines.sum(line => Money(line.built))
+  quote = @quote(is_wanted)
+  if price < built or price > quote { fail PriceOutOfRange { built, quote } }
+}
+
+// Changes the scope as `rescope` does, and then concedes what the quote is above the agreed price.
+pub fn Ledger.rescope_at(edit self, is_wanted: [Bool], price: Money) -> Repricing {
+  require is_wanted.size == @lines.size
+
+  was_in_scope = @scope()
+  quoted = @rescope(is_wanted)
+  concession = quoted.new_price() - price
+  @concede(concession, was_in_scope)
+  Repricing { ..quoted, concession }
+}
+
+// Takes a concession off the charges, just after a change from the scope `was_in_scope`.
+fn Ledger.concede(edit self, concession: Money, was_in_scope: [Bool]) {
+  require was_in_scope.size == @lines.size
+  proved require 0 <= concession <= @total() - @lines.sum(line => Money(line.built))
+
+  fee_percent = @terms.cancellation_fee_percent
+  tasks = List.filled_by(@lines.size, i => Reducible {
+    tier: tier_of(was_in_scope[i], @lines[i].is_in_scope()),
+    amount: @lines[i].unearned(fee_percent),
+  })
+
+  for i, share in concession_shares(concession, tasks) { @lines[i].concede(share, fee_percent) }
 }

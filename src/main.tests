@@ -42,7 +42,7 @@ test "--json prints the same figures" with scenarios {
     expected = [
       `{"changes":[{"change":{"drop":["shop"],"add":[]},"repricing":{"old_price":8000.00,`,
       `"credit":2800.00,"cancellation_fee":280.00,"new_work":0.00,"discount":0.00,`,
-      `"fee_waived":0.00},"new_price":5480.00}],"statement":{"features":[`,
+      `"fee_waived":0.00,"concession":0.00},"new_price":5480.00}],"statement":{"features":[`,
       `{"name":"pages","status":"included"},{"name":"shop","status":"abandoned"}],"tasks":[`,
       `{"name":"design","status":"needed","percent_done":100,"built":1600.00,"charge":1600.00},`,
       `{"name":"content","status":"needed","percent_done":0,"built":0.00,"charge":1200.00},`,
@@ -66,7 +66,7 @@ test "--json lists every change, and the feature that a milestone is for" with s
     expect output.contains(
       `"new_price":5480.00},{"change":{"drop":[],"add":["shop"]},"repricing":{"old_price":5480.00,`
         + `"credit":0.00,"cancellation_fee":0.00,"new_work":3500.00,"discount":0.00,`
-        + `"fee_waived":280.00},"new_price":8700.00}]`
+        + `"fee_waived":280.00,"concession":0.00},"new_price":8700.00}]`
     )
     expect output.contains(
       `[{"name":"Beta","amount":2280.00,"feature":"pages"},{"name":"Launch","amount":3420.00}]`

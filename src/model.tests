@@ -2,7 +2,7 @@
 // README.md and shares no code with the library.
 import random
 import ./discount { DiscountScope }
-import ./ledger { NothingToPrice, Repricing, Terms }
+import ./ledger { NothingToPrice, PriceOutOfRange, Repricing, Terms }
 import ./money { Money, Percent }
 import ./plan { Feature, Plan, Task }
 import ./project { Agreement, Change, Project }
@@ -29,14 +29,21 @@ data Bid {
   discount_covers: DiscountScope,
 }
 
+// An agreed price, in thousandths of the way from what's built to the quote. The first and last
+// values stand for a cent outside those limits.
+type PricePoint = Int where -1 <= it <= 1001
+
 // A change drops each flagged feature that's in the project, and adds each that isn't.
-type Step = work(TaskNumber, Percent) | pay(u16) | refund(u16) | change([Bool; feature_count])
+data Request { flips: [Bool; feature_count], price: PricePoint? = none }
+
+type Step = work(TaskNumber, Percent) | pay(u16) | refund(u16) | change(Request)
 
 data ModelTask {
   list: Int,
   done: Int = 0,
   built: Int = 0,
   unbuilt: Int = 0,
+  fee: Int = 0,  // This is charged in place of `unbuilt` while nothing needs the task.
   was_ordered: Bool = false,
   begun_for: List<Int> = [],      // The project's features that needed it when work on it began.
   rose_during: Set<Int> = Set(),  // Each feature that was in the project when `done` went up.
@@ -52,7 +59,11 @@ data Breakdown {
   new_work: Int = 0,
   discount: Int = 0,
   fee_waived: Int = 0,
+  concession: Int = 0,
 }
+
+// What a change asks for the work that it orders, with each such task's unbuilt price.
+data Offer { new_work: Int, discount: Int, unbuilt: List<Int> }
 
 data Model {
   bid: Bid,
@@ -130,7 +141,7 @@ fn Model.new(bid: Bid) -> Model {
 fn Model.needs(self, task: Int) -> Bool { @bid.needs(@has_feature, task) }
 
 fn Model.charge(self, i: Int) -> Int {
-  @tasks[i].built + @tasks[i].unbuilt * (if @needs(i) { 100 } else { Int(@bid.fee_percent) }) / 100
+  @tasks[i].built + if @needs(i) { @tasks[i].unbuilt } else { @tasks[i].fee }
 }
 
 fn Model.price(self) -> Int { List.filled_by(task_count, i => @charge(i)).sum() }
@@ -227,14 +238,15 @@ fn Model.discount_shares(self, discount: Int, new_list: [Int]) -> List<Int> {
   parts
 }
 
-fn Model.change(edit self, flips: [Bool]) -> Breakdown {
-  var breakdown = Breakdown { old_price: @price() }
+fn Model.flipped(self, flips: [Bool]) -> [Bool; feature_count] {
   var after = @has_feature
-  for i, is_flipped in flips {
-    after[i] = @has_feature[i] != is_flipped
-    if @has_feature[i] and is_flipped { @dropped.add(i) }
-  }
+  for i, is_flipped in flips { after[i] = @has_feature[i] != is_flipped }
+  after
+}
 
+// Only a model in which no price was ever agreed is asked for this.
+fn Model.offer(self, flips: [Bool]) -> Offer {
+  after = @flipped(flips)
   var canceled_list = 0, freed = 0, new_list = List.filled(task_count, 0)
   for i, task in @tasks {
     list_left = task.list - task.list * task.done / 100
@@ -242,8 +254,6 @@ fn Model.change(edit self, flips: [Bool]) -> Breakdown {
     if @needs(i) and not @bid.needs(after, i) {
       canceled_list += list_left
       freed += max(list_left - task.unbuilt, 0)
-      breakdown.credit += task.unbuilt
-      breakdown.fee += task.unbuilt * @bid.fee_percent / 100
     }
   }
 
@@ -255,19 +265,66 @@ fn Model.change(edit self, flips: [Bool]) -> Breakdown {
     :all_work => max(swapped, new_list.sum() * (bid_list - @bid.cents) / bid_list)
   }
 
+  var offer = Offer { new_work: 0, discount: 0, unbuilt: List.filled(task_count, 0) }
   for i, share in @discount_shares(discount, new_list) {
     if @needs(i) or not @bid.needs(after, i) { continue }
-    breakdown.fee_waived += @charge(i) - @tasks[i].built
     undiscounted = max(@tasks[i].unbuilt, new_list[i])
-    @tasks[i].unbuilt = max(@tasks[i].unbuilt, new_list[i] - share)
-    @tasks[i].was_ordered = true
-    breakdown.new_work += undiscounted
-    breakdown.discount += undiscounted - @tasks[i].unbuilt
+    offer.unbuilt[i] = max(@tasks[i].unbuilt, new_list[i] - share)
+    offer.new_work += undiscounted
+    offer.discount += undiscounted - offer.unbuilt[i]
+  }
+
+  offer
+}
+
+// Makes a change at its quote, and leaves the milestones to the caller.
+fn Model.change(edit self, flips: [Bool], offer: Offer) -> Breakdown {
+  var breakdown = Breakdown {
+    old_price: @price(),
+    new_work: offer.new_work,
+    discount: offer.discount,
+  }
+
+  after = @flipped(flips)
+  for i, is_flipped in flips {
+    if @has_feature[i] and is_flipped { @dropped.add(i) }
+  }
+
+  for i in 0..task_count {
+    (was_needed, is_needed) = (@needs(i), @bid.needs(after, i))
+    edit task = @tasks[i]
+    if was_needed and not is_needed {
+      task.fee = task.unbuilt * @bid.fee_percent / 100
+      breakdown.credit += task.unbuilt
+      breakdown.fee += task.fee
+    } else if is_needed and not was_needed {
+      breakdown.fee_waived += task.fee
+      task.unbuilt = offer.unbuilt[i]
+      task.was_ordered = true
+    }
   }
 
   @has_feature = after
-  @reschedule()
   breakdown
+}
+
+// Takes as many of these cents as it can off the chosen tasks, and returns the rest.
+fn Model.reduce(edit self, cents: Int, chosen: [Int]) -> Int {
+  amounts = chosen.map(i => @charge(i) - @tasks[i].built)
+  taken = min(cents, amounts.sum())
+  for n, share in shares(taken, amounts) {
+    i = chosen[n]
+    if @needs(i) { @tasks[i].unbuilt -= share } else { @tasks[i].fee -= share }
+  }
+
+  cents - taken
+}
+
+fn Model.concede(edit self, cents: Int, before: Model) {
+  all = List.filled_by(task_count, i => i)
+  var left = @reduce(cents, all.filter(i => @needs(i) and not before.needs(i)))
+  left = @reduce(left, all.filter(i => not @needs(i)))
+  expect @reduce(left, all.filter(i => @needs(i) and before.needs(i))) == 0
 }
 
 fn feature_names(is_chosen: fn(Int) -> Bool) -> List<Text> {
@@ -286,6 +343,7 @@ fn Breakdown.in_money(self) -> Repricing {
     new_work: Money.units(@new_work),
     discount: Money.units(@discount),
     fee_waived: Money.units(@fee_waived),
+    concession: Money.units(@concession),
   }
 }
 
@@ -309,9 +367,53 @@ fn Bid.project(self) -> Project {
   })
 }
 
-fn take_step(edit project: Project, edit model: Model, step: Step) {
+fn price_at(point: PricePoint, built: Int, quote: Int) -> Int {
+  match point {
+    -1 => max(built - 1, 0)
+    1001 => quote + 1
+    else => built + (quote - built) * point / 1000
+  }
+}
+
+// A change that's refused leaves both models as they were.
+fn make_change(edit project: Project, edit model: Model, edit unpriced: Model, request: Request) {
+  var change = Change {
+    drop: feature_names(i => request.flips[i] and model.has_feature[i]),
+    add: feature_names(i => request.flips[i] and not model.has_feature[i]),
+  }
+
+  offer = unpriced.offer(request.flips)
+  var changed = copy model
+  var breakdown = changed.change(request.flips, offer)
+  if request.price is some(point) {
+    (built, quote) = (changed.tasks.sum(task => task.built), changed.price())
+    price = price_at(point, built, quote)
+    change.price = Money.units(price)
+    if price < built or price > quote {
+      limits = PriceOutOfRange { built: Money.units(built), quote: Money.units(quote) }
+      _ = project.rescope(change) catch PriceOutOfRange(e) {
+        expect e == limits
+        return
+      }
+
+      panic("a price outside the limits was accepted")
+    }
+
+    breakdown.concession = quote - price
+    changed.concede(breakdown.concession, model)
+  }
+
+  changed.reschedule()
+  expect project.rescope(change) == breakdown.in_money()
+  model = changed
+  _ = unpriced.change(request.flips, offer)
+}
+
+// `unpriced` has the same work and the same changes, but no price is ever agreed in it.
+fn take_step(edit project: Project, edit model: Model, edit unpriced: Model, step: Step) {
   match step {
     :work(task, percent) => if model.work(task, percent) {
+      expect unpriced.work(task, percent)
       project.record_progress("t{task}", percent)
     } else {
       expect project.record_progress("t{task}", percent) fails _
@@ -326,18 +428,11 @@ fn take_step(edit project: Project, edit model: Model, step: Step) {
     } else {
       expect project.record_refund(Money.units(cents)) fails _
     }
-    :change(flips) => {
-      repricing = project.rescope(Change {
-        drop: feature_names(i => flips[i] and model.has_feature[i]),
-        add: feature_names(i => flips[i] and not model.has_feature[i]),
-      })
-
-      expect repricing == model.change(flips).in_money()
-    }
+    :change(request) => make_change(edit project, edit model, edit unpriced, request)
   }
 }
 
-fn expect_same(project: Project, model: Model) {
+fn expect_same(project: Project, model: Model, unpriced: Model) {
   statement = Statement(project)
   ordered = List.filled_by(task_count, i => i).filter(i => model.tasks[i].was_ordered)
   expect statement.tasks.map(task => (task.name, task.status, task.built.units, task.charge.units))
@@ -358,7 +453,7 @@ fn expect_same(project: Project, model: Model) {
 
   // Stopping costs the same as dropping every feature.
   var stopped = copy model
-  _ = stopped.change(model.has_feature)
+  _ = stopped.change(model.has_feature, unpriced.offer(model.has_feature))
   expect statement.due_on_stopping.units == stopped.price() - model.held()
 
   // No task ever costs more than the larger of its list price and its share of the bid.
@@ -373,11 +468,11 @@ fn expect_agreement(bid: Bid, steps: [Step]) {
     return
   }
 
-  var project = bid.project(), model = Model(bid)
-  expect_same(project, model)
+  var project = bid.project(), model = Model(bid), unpriced = Model(bid)
+  expect_same(project, model, unpriced)
   for step in steps {
-    take_step(edit project, edit model, step)
-    expect_same(project, model)
+    take_step(edit project, edit model, edit unpriced, step)
+    expect_same(project, model, unpriced)
   }
 }
 
@@ -415,7 +510,7 @@ fn ordinary_bid(edit rng: random.Rng) -> Bid {
   bid
 }
 
-fn ordinary_step(edit rng: random.Rng) -> Step {
+fn ordinary_step(edit rng: random.Rng, has_prices: Bool) -> Step {
   match rng.below(8) {
     0..=2 => :work(rng.below(task_count), rng.below(101))
     3 => :pay(u16(rng.below(5000)))
@@ -423,7 +518,9 @@ fn ordinary_step(edit rng: random.Rng) -> Step {
     else => {
       var flips = [false; feature_count]
       for edit is_flipped in flips { is_flipped = rng.chance(0.3) }
-      :change(flips)
+      var request = Request { flips }
+      if has_prices and rng.chance(0.4) { request.price = rng.between(-1, 1001) }
+      :change(request)
     }
   }
 }
@@ -434,6 +531,8 @@ test "a long project with ordinary amounts agrees with the model" (seed: u64) {
   var rng = random.new(seed)
   for _ in 0..5 {
     bid = ordinary_bid(edit rng)
-    expect_agreement(bid, List.filled_by(30, _ => ordinary_step(edit rng)))
+    for has_prices in [false, true] {
+      expect_agreement(bid, List.filled_by(30, _ => ordinary_step(edit rng, has_prices)))
+    }
   }
 }

@@ -4,7 +4,7 @@ import ./ledger { Ledger, Repricing, Terms, is_agreed_discount, is_fair_change, 
 import ./line { is_fair_report }
 import ./money { Amount, Money, Percent, max_amount }
 import ./plan { Plan }
-import ./schedule { Milestone, Schedule, is_paid_in_order, is_spread_over, not_for, total }
+import ./schedule { Due, Milestone, Schedule, is_paid_in_order, is_spread_over, not_for, total }
 
 // The original bid. Its price may be below its tasks' list prices, or above them.
 pub data Agreement {
@@ -15,7 +15,11 @@ pub data Agreement {
 }
 
 // The features that go and come in one change. A swap has some of each.
-pub data Change { drop: List<Text> = [], add: List<Text> = [] }
+pub data Change {
+  drop: List<Text> = [],
+  add: List<Text> = [],
+  price: Due? = none,  // The whole project's price after the change, in place of the quote.
+}
 
 pub type ProjectError =
   | feature_not_included(Text)
@@ -349,7 +353,15 @@ pub fn Project.rescope(edit self, change: Change) -> Repricing {
   }
 
   prove if change.add.is_empty() { @plan.covers(@ledger.scope(), is_wanted) }
-  repricing = @ledger.rescope(@plan.tasks_needed(is_wanted))
+  scope = @plan.tasks_needed(is_wanted)
+  if change.price is some(price) { @ledger.check_price(price, scope) }
+
+  // Nothing is refused after this.
+  repricing = match change.price {
+    some(price) => @ledger.rescope_at(scope, price)
+    none => @ledger.rescope(scope)
+  }
+
   @schedule.reprice(repricing.new_price(), Set.of(change.drop))
   @had_feature = List.filled_by(is_wanted.size, i => @had_feature[i] or is_wanted[i])
   @stages.push(Stage { has_feature: is_wanted })

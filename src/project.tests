@@ -1,4 +1,5 @@
 import ./discount { DiscountScope }
+import ./ledger { PriceOutOfRange }
 import ./plan { PlanError }
 import ./website { halfway_website, website_agreement, website_plan }
 
@@ -96,4 +97,49 @@ test "a feature's milestone goes with it, even after a payment and another chang
 
   _ = project.rescope(Change { drop: ["shop"] })
   expect project.schedule.milestones == [Milestone { name: "Launch", amount: 5900 }]
+}
+
+fn charges(project: Project) -> List<Money> { project.ledger.lines.map(line => line.charge(10)) }
+
+fn swap_at(price: Due) -> Change { Change { drop: ["shop"], add: ["booking"], price } }
+
+test "a concession comes off the ordered work, then the fees, then the other work" {
+  (price, expected) = each(
+    (Money(9780), [Money(1600), 1200, 1200, 1320, 160, 3010, 1290]),
+    (8000, [1600, 1200, 1200, 1320, 160, 1764, 756]),
+    (5300.01, [1600, 1200, 1200, 1242.86, 57.15, 0, 0]),
+    (4500, [1600, 500, 1200, 1200, 0, 0, 0]),
+    (4000, [1600, 0, 1200, 1200, 0, 0, 0]),
+  )
+  var project = halfway_website()
+  expect project.rescope(swap_at(price)).concession == 9780 - price
+  expect project.price() == price and charges(project) == expected
+}
+
+test "a price above the quote or below what's built is refused, and changes nothing" {
+  price: Due = each(0, 3999.99, 9780.01, Money.units(Int.max_value()))
+  var project = halfway_website()
+  expect project.rescope(swap_at(price)) fails PriceOutOfRange { built: 4000, quote: 9780 }
+  expect charges(project) == charges(halfway_website())
+  expect project.rescope(swap_at(8000)).old_price == 8000
+}
+
+test "a concession reduces the fees of an earlier change, and they stay reduced on stopping" {
+  var project = halfway_website()
+  _ = project.rescope(Change { drop: ["shop"] })
+  _ = project.rescope(Change { price: 5340 })
+  expect charges(project) == [1600, 1200, 1200, 1260, 80, 0, 0]
+  expect project.due_on_stopping() == 4000 + 120 + 140 - 3000
+}
+
+test "a concession is never carried over as discount" {
+  var project = halfway_website()
+  _ = project.rescope(Change { price: 6000 })
+  expect project.rescope(Change { drop: ["shop"], add: ["booking"] }) == Repricing {
+    old_price: 6000,
+    credit: 1400,
+    cancellation_fee: 140,
+    new_work: 5000,
+    discount: 700,
+  }
 }

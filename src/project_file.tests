@@ -45,6 +45,8 @@ test "a number that's out of range, or a field that's unknown, is refused" {
     `{"payment": 1000000000000000.01}`,
     `{"progress": {"content": 101}}`,
     `{"progress": {"content": 10, "content": 20}}`,
+    `{"change": {"price": -1}}`,
+    `{"change": {"price": 7000.005}}`,
     `{"change": {"dorp": ["shop"]}}`,
   )
   expect History.read(example_and(event)) fails json.Error { .. }

@@ -43,7 +43,7 @@ fn change_title(change: Change) -> Text {
     (false, false) => "Swap {dropped} for {added}"
     (false, true) => "Drop {dropped}"
     (true, false) => "Add {added}"
-    (true, true) => "No change"
+    (true, true) => if change == Change {} { "No change" } else { "Renegotiate" }
   }
 }
 
@@ -56,6 +56,7 @@ fn change_section(priced: PricedChange) -> Text {
     ("New work", repricing.new_work),
     ("Discount carried over", -repricing.discount),
     ("Earlier fee waived", -repricing.fee_waived),
+    ("Agreed concession", -repricing.concession),
   ] {
     if amount != 0 { rows.push(row(label, amount)) }
   }

@@ -12,6 +12,7 @@ test "a change's rows show each figure with its own sign" {
     new_work: 5000,
     discount: 700,
     fee_waived: 0.05,
+    concession: 1000,
   }
 
   expect change_section(PricedChange { change, repricing }) == """
@@ -22,7 +23,8 @@ test "a change's rows show each figure with its own sign" {
       New work                  5,000.00
       Discount carried over      -700.00
       Earlier fee waived           -0.05
-      Price after               9,779.95
+      Agreed concession        -1,000.00
+      Price after               8,779.95
 
     """
 }
@@ -31,6 +33,8 @@ test change_title {
   Change { drop: ["shop", "blog"] } => "Drop shop, blog"
   Change { add: ["booking"] }       => "Add booking"
   Change {}                         => "No change"
+  Change { price: 0 }               => "Renegotiate"
+  Change { add: ["map"], price: 9 } => "Add map"
 }
 
 test "a milestone is shown by its own name, and not its feature's" {
