@@ -120,6 +120,12 @@ pub fn Ledger.price(self) -> Money {
   @lines.sum(line => line.charge(@terms.cancellation_fee_percent))
 }
 
+// What the project would cost had no price ever been agreed for a change, less what it does cost.
+pub fn Ledger.conceded(self) -> Money {
+  fee_percent = @terms.cancellation_fee_percent
+  @lines.sum(line => line.standard_charge(fee_percent) - line.charge(fee_percent))
+}
+
 // All that's built, and the fee on each task's unbuilt price.
 pub spec fn Ledger.cents_to_stop(self) -> Int {
   @lines.sum(line => line.built.units + line.fee_cents(@terms.cancellation_fee_percent))

@@ -51,7 +51,7 @@ test "--json prints the same figures" with scenarios {
       `{"name":"checkout","status":"canceled","percent_done":0,"built":0.00,"charge":160.00}],`,
       `"revised_price":5480.00,"paid":3000.00,"refunded":0.00,"refund_due":0.00,"milestones":[`,
       `{"name":"Beta","amount":992.00},{"name":"Launch","amount":1488.00}],`,
-      `"due_on_stopping":1400.00}}`,
+      `"due_on_stopping":1400.00,"conceded":0.00}}`,
     ].join("")
     expect run_command("website.json --drop shop --json")
       == CommandResult { stdout: "{expected}\n" }
@@ -128,7 +128,8 @@ test "--json shows the closing payment, less what's been paid since" with scenar
     input = example_and(`{"change": {"drop": ["pages", "shop"]}}, {"payment": 1000}`)
     expect run_command("--json", input: input).stdout.ends_with(
       `"revised_price":4400.00,"paid":4000.00,"refunded":0.00,"refund_due":0.00,`
-        + `"milestones":[{"name":"Closing","amount":400.00}],"due_on_stopping":400.00}}`
+        + `"milestones":[{"name":"Closing","amount":400.00}],`
+        + `"due_on_stopping":400.00,"conceded":0.00}}`
         + "\n"
     )
   })

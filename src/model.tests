@@ -448,6 +448,7 @@ fn expect_same(project: Project, model: Model, unpriced: Model) {
   expect statement.milestones == model.shown_milestones().map(due => due.in_money())
   expect (statement.paid.units, statement.refunded.units) == (model.paid, model.refunded)
   expect statement.revised_price.units == model.price()
+  expect statement.conceded.units == unpriced.price() - model.price()
   expect statement.refund_due.units == max(model.held() - model.price(), 0)
   expect statement.milestones.sum(due => due.amount.units) == max(model.price() - model.held(), 0)
 

@@ -27,7 +27,7 @@ pub fn as_text(history: History) -> Text {
     feature_section(statement),
     task_section(statement),
     payment_section(statement),
-    stop_line(statement),
+    concession_line(statement) + stop_line(statement),
   ]
   sections.join("\n")
 }
@@ -99,6 +99,11 @@ fn payment_section(statement: Statement) -> Text {
   if statement.refund_due > 0 { rows.push(row("Refund due", -statement.refund_due)) }
   rows.push(row("Revised price", statement.revised_price))
   "Payments\n{unicode.format_table(rows, [:left, :right])}"
+}
+
+fn concession_line(statement: Statement) -> Text {
+  if statement.conceded == 0 { return "" }
+  "Concessions take {shown(statement.conceded)} off this price.\n"
 }
 
 fn stop_line(statement: Statement) -> Text {

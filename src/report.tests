@@ -55,6 +55,13 @@ test "a client who is square owes nothing, and a cent either way is shown" {
   expect stop_line(statement) == "If the client stops now, they {words}.\n"
 }
 
+test "concessions are mentioned from the first cent" {
+  statement = Statement(halfway_website())
+  expect concession_line(statement) == ""
+  expect concession_line(Statement { ..statement, conceded: 0.01 })
+    == "Concessions take 0.01 off this price.\n"
+}
+
 // Reads the amount that ends each row below a section's title, in cents, as a client would.
 fn printed_cents(section: Str) -> List<Int> {
   section.lines()[1..].map(line => {
@@ -69,7 +76,7 @@ fn expect_adds_up(section: Str, total: Money) {
 }
 
 type FeatureFlags = [Bool; 3]
-type Step = work(Percent) | pay(u16) | refund(u8) | flip(FeatureFlags)
+type Step = work(Percent) | pay(u16) | refund(u8) | flip(FeatureFlags, concession: u16?)
 
 fn take_step(edit history: History, step: Step) {
   edit project = history.project
@@ -81,7 +88,7 @@ fn take_step(edit history: History, step: Step) {
     }
     :pay(amount) => project.record_payment(Money(amount))
     :refund(cents) => project.record_refund(min(Money.units(cents), project.schedule.refund_due()))
-    :flip(is_flipped) => {
+    :flip(is_flipped, concession) => {
       var change = Change {}
       for i, feature in project.plan.features {
         if not is_flipped[i] { continue }
@@ -90,6 +97,12 @@ fn take_step(edit history: History, step: Step) {
         } else {
           change.add.push(feature.name)
         }
+      }
+
+      if concession is some(amount) {
+        var quoted = copy project
+        built = project.ledger.lines.sum(line => Money(line.built))
+        change.price = max(quoted.rescope(change).new_price() - Money(amount), built)
       }
 
       history.rescope(change)
@@ -116,4 +129,23 @@ test "the printed rows add up, and each change starts from the last one's price"
   [_, tasks, payments, _] = sections[history.changes.size..] else panic("a section is missing")
   expect printed_cents(tasks).sum() == price.units
   expect_adds_up(payments, price)
+}
+
+test "agreed prices alter no change's new work or discount, and `conceded` is all that they save" (
+  discount_covers: DiscountScope,
+  steps: List<Step>,
+) {
+  var history = History { project: halfway_website(discount_covers) }
+  var unpriced = copy history
+  for step in steps {
+    take_step(edit history, step)
+    take_step(
+      edit unpriced,
+      if step is :flip(is_flipped, _) { :flip(is_flipped, none) } else { step },
+    )
+    expect Statement(history.project).conceded == unpriced.project.price() - history.project.price()
+  }
+
+  expect history.changes.map(priced => (priced.repricing.new_work, priced.repricing.discount))
+    == unpriced.changes.map(priced => (priced.repricing.new_work, priced.repricing.discount))
 }

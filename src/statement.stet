@@ -37,6 +37,7 @@ pub data Statement {
   refund_due: Money,
   milestones: List<Milestone>,
   due_on_stopping: Money,  // This is negative if the client would get money back.
+  conceded: Money,  // How much more the project would cost had no change had an agreed price.
 }
 
 // Whether no feature remains. Then the only milestone there can be is "Closing", which is due now.
@@ -124,6 +125,7 @@ pub fn Statement.new(project: Project) -> Statement {
     refund_due: project.schedule.refund_due(),
     milestones: milestones_due(project),
     due_on_stopping: project.due_on_stopping(),
+    conceded: project.ledger.conceded(),
   }
 }
 
