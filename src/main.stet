@@ -5,22 +5,24 @@ import system
 import ./project { Change }
 import ./project_file { History }
 import ./report
+import ./schedule { Due }
 
 // Reprices a fixed-price project. Reads its JSON from FILE, or from standard input.
 data Options {
   file: cli.File?,
   drop: List<Text>,  // quote a change that drops this feature
   add: List<Text>,   // quote a change that adds this feature
+  price: Due?,       // quote a change with this agreed price for the whole project
   json: Bool,        // print JSON
 }
 
 Options is cli.Cli {
-  file as "FILE", drop as "--drop FEATURE", add as "--add FEATURE"
+  file as "FILE", drop as "--drop FEATURE", add as "--add FEATURE", price as "--price AMOUNT"
 }
 
 fn statement_for(source: [u8], options: Options) -> Text {
   var history = History.read(source)
-  change = Change { drop: options.drop, add: options.add }
+  change = Change { drop: options.drop, add: options.add, price: options.price }
   if change != Change {} { history.rescope(change) }
   if options.json { report.as_json(history) } else { report.as_text(history) }
 }
