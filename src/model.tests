@@ -33,8 +33,15 @@ data Bid {
 // values stand for a cent outside those limits.
 type PricePoint = Int where -1 <= it <= 1001
 
+// New milestones, which share what's owed by weight. The last may be a cent too large.
+data Payments {
+  weights: [u8; milestone_count],
+  features: [FeatureNumber?; milestone_count],
+  has_extra_cent: Bool,
+}
+
 // A change drops each flagged feature that's in the project, and adds each that isn't.
-data Request { flips: [Bool; feature_count], price: PricePoint? = none }
+data Request { flips: [Bool; feature_count], price: PricePoint? = none, payments: Payments? = none }
 
 type Step = work(TaskNumber, Percent) | pay(u16) | refund(u16) | change(Request)
 
@@ -112,11 +119,25 @@ fn shares(cents: Int, weights: [Int]) -> List<Int> {
   parts
 }
 
-// The last one has at least some weight, so that they add up to the price.
-fn Bid.milestones(self) -> List<ModelMilestone> {
-  var weights = @milestone_weights.map(weight => Int(weight))
+// The last one has at least some weight, so that they add up to the cents.
+fn milestone_amounts(cents: Int, drawn: [u8]) -> List<Int> {
+  var weights = drawn.map(weight => Int(weight))
   weights[milestone_count - 1] += 1
-  amounts = shares(@cents, weights)
+  shares(cents, weights)
+}
+
+fn Payments.milestones(self, owed: Int) -> List<ModelMilestone> {
+  var amounts = milestone_amounts(owed, @weights)
+  if @has_extra_cent { amounts[milestone_count - 1] += 1 }
+  List.filled_by(milestone_count, i => ModelMilestone {
+    name: "n{i}",
+    cents: amounts[i],
+    feature: @features[i].map(n => "f{n}"),
+  })
+}
+
+fn Bid.milestones(self) -> List<ModelMilestone> {
+  amounts = milestone_amounts(@cents, @milestone_weights)
   List.filled_by(milestone_count, i => ModelMilestone {
     name: "m{i}",
     cents: amounts[i],
@@ -207,8 +228,10 @@ fn Model.pay(edit self, cents: Int) {
 }
 
 fn Model.reschedule(edit self) {
-  for feature in @dropped {
-    @milestones.retain(milestone => milestone.feature != "f{feature}")
+  for feature, is_included in @has_feature {
+    if not is_included {
+      @milestones.retain(milestone => milestone.feature != "f{feature}")
+    }
   }
 
   if @milestones.is_empty() {
@@ -403,7 +426,21 @@ fn make_change(edit project: Project, edit model: Model, edit unpriced: Model, r
     changed.concede(breakdown.concession, model)
   }
 
-  changed.reschedule()
+  if request.payments is some(payments) {
+    milestones = payments.milestones(max(changed.price() - changed.held(), 0))
+    change.milestones = milestones.map(due => due.in_money())
+    names_another =
+      payments.features.any(feature => feature is some(n) and not changed.has_feature[n])
+    if names_another or not changed.has_feature.has(true) or payments.has_extra_cent {
+      expect project.rescope(change) fails _
+      return
+    }
+
+    changed.milestones = milestones.filter(due => due.cents > 0)
+  } else {
+    changed.reschedule()
+  }
+
   expect project.rescope(change) == breakdown.in_money()
   model = changed
   _ = unpriced.change(request.flips, offer)
@@ -511,7 +548,16 @@ fn ordinary_bid(edit rng: random.Rng) -> Bid {
   bid
 }
 
-fn ordinary_step(edit rng: random.Rng, has_prices: Bool) -> Step {
+fn ordinary_payments(edit rng: random.Rng) -> Payments {
+  var weights = [u8(0); milestone_count]
+  var features: [FeatureNumber?; milestone_count] = [none; milestone_count]
+  for edit weight in weights { weight = u8(rng.below(10)) }
+  for edit feature in features { feature = FeatureNumber.of(rng.below(3 * feature_count)) }
+  Payments { weights, features, has_extra_cent: rng.chance(0.1) }
+}
+
+// With `has_deals`, a change may have a price or milestones.
+fn ordinary_step(edit rng: random.Rng, has_deals: Bool) -> Step {
   match rng.below(8) {
     0..=2 => :work(rng.below(task_count), rng.below(101))
     3 => :pay(u16(rng.below(5000)))
@@ -520,7 +566,8 @@ fn ordinary_step(edit rng: random.Rng, has_prices: Bool) -> Step {
       var flips = [false; feature_count]
       for edit is_flipped in flips { is_flipped = rng.chance(0.3) }
       var request = Request { flips }
-      if has_prices and rng.chance(0.4) { request.price = rng.between(-1, 1001) }
+      if has_deals and rng.chance(0.4) { request.price = rng.between(-1, 1001) }
+      if has_deals and rng.chance(0.3) { request.payments = ordinary_payments(edit rng) }
       :change(request)
     }
   }
@@ -532,8 +579,8 @@ test "a long project with ordinary amounts agrees with the model" (seed: u64) {
   var rng = random.new(seed)
   for _ in 0..5 {
     bid = ordinary_bid(edit rng)
-    for has_prices in [false, true] {
-      expect_agreement(bid, List.filled_by(30, _ => ordinary_step(edit rng, has_prices)))
+    for has_deals in [false, true] {
+      expect_agreement(bid, List.filled_by(30, _ => ordinary_step(edit rng, has_deals)))
     }
   }
 }

@@ -19,6 +19,7 @@ pub data Change {
   drop: List<Text> = [],
   add: List<Text> = [],
   price: Due? = none,  // The whole project's price after the change, in place of the quote.
+  milestones: List<Milestone>? = none,  // These replace all of the unpaid ones.
 }
 
 pub type ProjectError =
@@ -26,6 +27,7 @@ pub type ProjectError =
   | feature_already_included(Text)
   | task_not_needed(Text)
   | progress_undone(task: Text, percent_done: Percent)
+  | no_feature_remains
 
 pub ProjectError is Shown {
   fn text(self) -> Text {
@@ -34,6 +36,7 @@ pub ProjectError is Shown {
       :feature_already_included(name) => "the feature \"{name}\" is already part of the project"
       :task_not_needed(name) => "no feature of the project needs the task \"{name}\""
       :progress_undone(name, percent) => "the task \"{name}\" is already {percent}% done"
+      :no_feature_remains => "a change can't have milestones if no feature remains"
     }
   }
 }
@@ -147,6 +150,16 @@ spec fn is_for_one_of(features: [Text], milestone: Milestone) -> Bool {
   if milestone.feature is some(name) { features.has(name) } else { true }
 }
 
+// Fails if a milestone names a feature that isn't flagged.
+fn check_features(milestones: [Milestone], plan: Plan, has_feature: [Bool]) {
+  require has_feature.size == plan.features.size
+
+  for milestone in milestones {
+    name = milestone.feature else continue
+    if not has_feature[plan.feature_number(name)] { fail ProjectError.feature_not_included(name) }
+  }
+}
+
 pub fn Project.new(take plan: Plan, agreement: Agreement) -> Project {
   spec is_agreed = (old plan).features.map(feature => agreement.features.has(feature.name))
 
@@ -176,10 +189,7 @@ pub fn Project.new(take plan: Plan, agreement: Agreement) -> Project {
   for name in agreement.features { has_feature[plan.feature_number(name)] = true }
 
   prove has_feature == is_agreed
-  for milestone in agreement.milestones {
-    name = milestone.feature else continue
-    if not has_feature[plan.feature_number(name)] { fail ProjectError.feature_not_included(name) }
-  }
+  check_features(agreement.milestones, plan, has_feature)
 
   ledger = Ledger(plan.tasks, plan.tasks_needed(has_feature), agreement.price, agreement.terms)
   schedule = Schedule(agreement.price, agreement.milestones)
@@ -355,6 +365,11 @@ pub fn Project.rescope(edit self, change: Change) -> Repricing {
   prove if change.add.is_empty() { @plan.covers(@ledger.scope(), is_wanted) }
   scope = @plan.tasks_needed(is_wanted)
   if change.price is some(price) { @ledger.check_price(price, scope) }
+  if change.milestones is some(milestones) {
+    check_features(milestones, @plan, is_wanted)
+    if not is_wanted.has(true) { fail ProjectError.no_feature_remains }
+    @schedule.check_total(change.price else @ledger.quote(scope), milestones)
+  }
 
   // Nothing is refused after this.
   repricing = match change.price {
@@ -362,7 +377,11 @@ pub fn Project.rescope(edit self, change: Change) -> Repricing {
     none => @ledger.rescope(scope)
   }
 
-  @schedule.reprice(repricing.new_price(), Set.of(change.drop))
+  match change.milestones {
+    some(milestones) => @schedule.replace(repricing.new_price(), milestones)
+    none => @schedule.reprice(repricing.new_price(), Set.of(change.drop))
+  }
+
   @had_feature = List.filled_by(is_wanted.size, i => @had_feature[i] or is_wanted[i])
   @stages.push(Stage { has_feature: is_wanted })
   @has_feature = is_wanted

@@ -1,6 +1,8 @@
 import ./discount { DiscountScope }
 import ./ledger { PriceOutOfRange }
 import ./plan { PlanError }
+import ./schedule { ScheduleError }
+import ./statement { Statement }
 import ./website { halfway_website, website_agreement, website_plan }
 
 test "swapping a half-built shop for a booking page isn't an even trade" {
@@ -142,4 +144,68 @@ test "a concession is never carried over as discount" {
     new_work: 5000,
     discount: 700,
   }
+}
+
+test "a change's milestones replace the unpaid ones, and are then like any others" {
+  var project = halfway_website()
+  _ = project.rescope(Change {
+    add: ["booking"],
+    milestones: [
+      Milestone { name: "Start", amount: 1000 },
+      Milestone { name: "Demo", amount: 0 },
+      Milestone { name: "Booking live", amount: 5000, feature: "booking" },
+      Milestone { name: "Shop live", amount: 4000, feature: "shop" },
+    ],
+  })
+
+  expect project.schedule.milestones.map(due => due.name) == ["Start", "Booking live", "Shop live"]
+
+  project.record_payment(1000)
+  _ = project.rescope(Change { drop: ["booking"] })
+  expect project.schedule.milestones
+    == [Milestone { name: "Shop live", amount: 4500, feature: "shop" }]
+}
+
+fn refusal(edit project: Project, change: Change) -> Text? {
+  _ = project.rescope(change) catch e { return "{e}" }
+  none
+}
+
+test "a change with wrong milestones changes nothing, even if its price is right" {
+  (milestones, message) = each(
+    (
+      [Milestone { name: "All", amount: 5000, feature: "shop" }],
+      `the feature "shop" isn't part of the project`,
+    ),
+    ([Milestone { name: "All", amount: 0, feature: "blog" }], `there's no feature named "blog"`),
+    (
+      [Milestone { name: "All", amount: 4999.99 }],
+      "the milestones don't add up to the 5000.00 that's owed",
+    ),
+  )
+  var project = halfway_website()
+  expect refusal(edit project, Change { ..swap_at(8000), milestones }) == message
+  expect Statement(project) == Statement(halfway_website())
+}
+
+test "a change that leaves no feature can't have milestones" {
+  milestones: List<Milestone> = each([], [Milestone { name: "Closing", amount: 1400 }])
+  var project = halfway_website()
+  expect project.rescope(Change {
+    drop: ["pages", "shop"],
+    milestones,
+  }) fails ProjectError.no_feature_remains
+}
+
+test "milestones add up to 0 if a refund is due" {
+  var project = halfway_website()
+  project.record_payment(2000)
+  huge = Milestone { name: "Huge", amount: Money.units(Int.max_value()) }
+  expect project.rescope(Change {
+    price: 4500,
+    milestones: [huge, huge],
+  }) fails ScheduleError.not_what_is_owed(0)
+
+  _ = project.rescope(Change { price: 4500, milestones: [] })
+  expect project.schedule.milestones.is_empty() and project.schedule.refund_due() == 500
 }

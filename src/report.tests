@@ -34,6 +34,7 @@ test change_title {
   Change { add: ["booking"] }       => "Add booking"
   Change {}                         => "No change"
   Change { price: 0 }               => "Renegotiate"
+  Change { milestones: [] }         => "Renegotiate"
   Change { add: ["map"], price: 9 } => "Add map"
 }
 

@@ -6,12 +6,17 @@ pub type Due = Money where it >= 0
 // A payment that's still to come. If it names a feature, it goes when that feature is dropped.
 pub data Milestone { name: Text, amount: Due, feature: Text? = none }
 
-pub type ScheduleError = wrong_total(Money) | too_much_paid | refund_not_due(Money)
+pub type ScheduleError =
+  | wrong_total(Money)
+  | not_what_is_owed(Money)
+  | too_much_paid
+  | refund_not_due(Money)
 
 pub ScheduleError is Shown {
   fn text(self) -> Text {
     match self {
       :wrong_total(price) => "the milestones don't add up to the price of {price}"
+      :not_what_is_owed(owed) => "the milestones don't add up to the {owed} that's owed"
       :too_much_paid => "the payments add up to more than {max_amount}"
       :refund_not_due(due) => "the refund is more than the {due} that's due"
     }
@@ -80,15 +85,22 @@ pub fn Schedule.new(price: Amount, take milestones: List<Milestone>) -> Schedule
     result.milestones == (old milestones).filter(milestone => milestone.amount > 0)
   }
 
-  var left: Money = price
+  if not add_up_to(price, milestones) { fail ScheduleError.wrong_total(price) }
+  milestones.retain(milestone => milestone.amount > 0)
+  Schedule { price, milestones }
+}
+
+// This counts down, since the milestones come from outside and their sum could overflow.
+fn add_up_to(amount: Due, milestones: [Milestone]) -> Bool {
+  claim result == (total(milestones) == amount)
+
+  var left: Money = amount
   for milestone in milestones {
-    if milestone.amount > left { fail ScheduleError.wrong_total(price) }
+    if milestone.amount > left { return false }
     left -= milestone.amount
   }
 
-  if left > 0 { fail ScheduleError.wrong_total(price) }
-  milestones.retain(milestone => milestone.amount > 0)
-  Schedule { price, milestones }
+  left == 0
 }
 
 // What the client would have to pay to settle at this price. It's negative if they've paid more.
@@ -155,6 +167,24 @@ pub fn Schedule.reprice(edit self, price: Due, dropped_features: Set<Text>) {
   })
 
   @milestones = spread(owed, remaining)
+  @price = price
+}
+
+// Fails unless these milestones add up to what would be owed at this price.
+pub fn Schedule.check_total(self, price: Due, milestones: [Milestone]) {
+  claim succeeds == (total(milestones) == max(price - (@paid - @refunded), 0))
+
+  owed = max(@balance_at(price), 0)
+  if not add_up_to(owed, milestones) { fail ScheduleError.not_what_is_owed(owed) }
+}
+
+// Sets a new price, with these milestones in place of all that are unpaid.
+pub fn Schedule.replace(edit self, price: Due, milestones: [Milestone]) {
+  proved require total(milestones) == max(price - (@paid - @refunded), 0)
+  claim @price == price and @paid == old @paid and @refunded == old @refunded
+  claim @milestones == milestones.filter(milestone => milestone.amount > 0)
+
+  @milestones = milestones.filter(milestone => milestone.amount > 0)
   @price = price
 }
 
