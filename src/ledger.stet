@@ -1,9 +1,9 @@
 // The charges for all of a project's tasks, and how a change of scope alters them.
-import ./concession { Reducible, Tier, concession_shares }
+import ./concession { Reducible, Tier, concession_shares, is_fair_cut }
 import ./discount {
   DiscountScope, Discounted, Share, allowed_cents, carried_discount, within_limits,
 }
-import ./line { Line, is_fair_report }
+import ./line { Line, is_cut, is_fair_report }
 import ./money { Amount, Money, Percent, is_fair_share, split }
 import ./plan { Task }
 
@@ -74,6 +74,7 @@ pub spec fn Ledger.is_bid_for(self, tasks: [Task], price: Money) -> Bool {
     and every i, line in @lines {
       line.list_price == tasks[i].list_price
         and line.percent_done == 0
+        and line.unbuilt == line.standard_unbuilt
         and if line.is_in_scope() {
           is_fair_share(line.unbuilt, price, line.list_price, @bid.list_price)
         } else {
@@ -87,6 +88,7 @@ pub fn Ledger.new(tasks: [Task], is_in_bid: [Bool], price: Amount, terms: Terms)
   require is_in_bid.size == tasks.size
   claim if succeeds { result.total() == price and result.scope() == is_in_bid }
   claim if succeeds { result.terms == terms and result.is_bid_for(tasks, price) }
+  claim if succeeds { result.total_conceded() == 0 }
   claim succeeds == (list_price_of(tasks, is_in_bid) > 0)
 
   weights =
@@ -120,8 +122,18 @@ pub fn Ledger.price(self) -> Money {
   @lines.sum(line => line.charge(@terms.cancellation_fee_percent))
 }
 
+// What built work has earned in all.
+pub spec fn Ledger.total_built(self) -> Money { @lines.sum(line => Money(line.built)) }
+
+// How far the charges are below the standard ones.
+pub spec fn Ledger.total_conceded(self) -> Money {
+  @lines.sum(line => line.conceded(@terms.cancellation_fee_percent))
+}
+
 // What the project would cost had no price ever been agreed for a change, less what it does cost.
 pub fn Ledger.conceded(self) -> Money {
+  claim result == @total_conceded() and result >= 0
+
   fee_percent = @terms.cancellation_fee_percent
   @lines.sum(line => line.standard_charge(fee_percent) - line.charge(fee_percent))
 }
@@ -143,6 +155,7 @@ pub fn Ledger.advance(edit self, task: Size, percent_done: Percent) {
   proved require task < @lines.size
   proved require @lines[task].is_in_scope(), percent_done >= @lines[task].percent_done
   claim @total() == (old self).total() and @scope() == (old self).scope()
+  claim @total_conceded() == (old self).total_conceded()
   claim @lines[task].percent_done == percent_done
     and is_fair_report((old @lines)[task], @lines[task])
   claim every i, line in @lines { i == task or identical(line, (old @lines)[i]) }
@@ -249,21 +262,35 @@ fn Ledger.discounts(self, is_wanted: [Bool]) -> List<Money> {
 }
 
 // What a change of scope may do to one task. Built work stays as it was charged, and only work that
-// comes into the project gets a new price. A task is unordered for just as long as it stays out.
+// comes into the project gets a new standard price. A task is unordered for just as long as it
+// stays out.
 pub spec fn is_fair_change(before: Line, after: Line) -> Bool {
   is_ordered = after.is_in_scope() and not before.is_in_scope()
   after.list_price == before.list_price
     and after.percent_done == before.percent_done
     and after.built == before.built
+    and after.standard_built == before.standard_built
     and (after.standing is :unordered) == (before.standing is :unordered and not is_ordered)
-    and before.unbuilt <= after.unbuilt <= if is_ordered { before.quote() } else { before.unbuilt }
+    and before.standard_unbuilt
+      <= after.standard_unbuilt
+      <= if is_ordered { before.quote() } else { before.standard_unbuilt }
+}
+
+// Whether a change left a task as it was quoted. Work that's ordered has its standard price, and
+// other work keeps the concessions that it had.
+pub spec fn is_as_quoted(before: Line, after: Line) -> Bool {
+  if after.is_in_scope() and not before.is_in_scope() {
+    after.unbuilt == after.standard_unbuilt
+  } else {
+    after.unbuilt == before.unbuilt and after.reduced_fee == before.reduced_fee
+  }
 }
 
 // How far below its quote a change priced the work that it brought into the project.
 spec fn discount_granted(before: [Line], after: [Line]) -> Money {
   range_list(0, min(before.size, after.size)).sum(i => {
     is_ordered = after[i].is_in_scope() and not before[i].is_in_scope()
-    if is_ordered { before[i].quote() - after[i].unbuilt } else { Money(0) }
+    if is_ordered { before[i].quote() - after[i].standard_unbuilt } else { Money(0) }
   })
 }
 
@@ -277,10 +304,10 @@ pub spec fn is_agreed_discount(before: Ledger, after: Ledger) -> Bool {
       or (brings_back(before.lines, after.scope()) and has_old_prices(before.lines, after.lines)))
 }
 
-// Whether each task that had been canceled has the price that it had before.
+// Whether each task that had been canceled has the standard price that it had before.
 spec fn has_old_prices(before: [Line], after: [Line]) -> Bool {
   every i in 0..min(before.size, after.size) {
-    if before[i].standing is :canceled { after[i].unbuilt == before[i].unbuilt }
+    if before[i].standing is :canceled { after[i].standard_unbuilt == before[i].standard_unbuilt }
   }
 }
 
@@ -309,7 +336,11 @@ pub fn Ledger.rescope(edit self, is_wanted: [Bool]) -> Repricing {
   spec is_only_adding = every i, line in old @lines { is_wanted[i] or not line.is_in_scope() }
 
   claim @scope() == is_wanted and @terms == old @terms
-  claim every i, line in @lines { is_fair_change((old @lines)[i], line) }
+  claim every i, line in @lines {
+    is_fair_change((old @lines)[i], line) and is_as_quoted((old @lines)[i], line)
+  }
+
+  claim result.concession == 0 and @total_conceded() <= (old self).total_conceded()
   claim result.old_price == (old self).total() and result.new_price() == @total()
   claim if is_only_dropping { @total() <= (old self).total() }
   claim if is_only_adding { @total() >= (old self).total() }
@@ -331,15 +362,17 @@ pub fn Ledger.rescope(edit self, is_wanted: [Bool]) -> Repricing {
     invariant if is_only_adding { repricing.new_price() >= repricing.old_price }
     invariant every j in i..@lines.size { identical(@lines[j], (old @lines)[j]) }
     invariant every j in 0..i {
-      @lines[j].is_in_scope() == is_wanted[j] and is_fair_change((old @lines)[j], @lines[j])
+      @lines[j].is_in_scope() == is_wanted[j]
+        and is_fair_change((old @lines)[j], @lines[j])
+        and is_as_quoted((old @lines)[j], @lines[j])
     }
 
     invariant repricing.itemizes(old @lines, is_wanted[..i], fee_percent)
     invariant repricing.discount == discount_granted((old @lines)[..i], @lines)
-    invariant repricing.discount == discounts[..i].sum()
+    invariant repricing.discount == discounts[..i].sum() and repricing.concession == 0
     invariant every j in 0..i {
       if is_wanted[j] and not (old @lines)[j].is_in_scope() {
-        @lines[j].unbuilt == (old @lines)[j].quote() - discounts[j]
+        @lines[j].standard_unbuilt == (old @lines)[j].quote() - discounts[j]
       }
     }
 
@@ -365,6 +398,7 @@ spec fn adds_figures(
   is_ordered = is_wanted and not line.is_in_scope()
   fee = line.cancellation_fee(fee_percent)
   after.old_price == before.old_price
+    and after.concession == before.concession
     and after.credit - before.credit == (if is_canceled { Money(line.unbuilt) } else { 0 })
     and after.cancellation_fee - before.cancellation_fee == (if is_canceled { fee } else { 0 })
     and after.new_work - before.new_work == (if is_ordered { line.quote() } else { 0 })
@@ -383,6 +417,7 @@ fn rescope_line(
   spec is_ordered = is_wanted and not (old line).is_in_scope()
 
   claim line.is_in_scope() == is_wanted and is_fair_change(old line, line)
+  claim is_as_quoted(old line, line)
   claim adds_figures(old repricing, repricing, old line, is_wanted, fee_percent)
   claim repricing.discount - old repricing.discount
     == if is_ordered { (old line).quote() - line.unbuilt } else { 0 }
@@ -411,6 +446,12 @@ table tier_of(was_in_scope: Bool, is_in_scope: Bool) -> Tier {
 // What the project would cost after a change to this scope, if no price is agreed for it.
 pub fn Ledger.quote(self, is_wanted: [Bool]) -> Money {
   require is_wanted.size == @lines.size
+  spec is_only_dropping = every i, line in @lines { line.is_in_scope() or not is_wanted[i] }
+  spec is_only_adding = every i, line in @lines { is_wanted[i] or not line.is_in_scope() }
+
+  claim if is_only_dropping { result <= @total() }
+  claim if is_only_adding { result >= @total() }
+  claim if not is_wanted.has(true) { result.units == @cents_to_stop() }
 
   var ledger = copy self
   ledger.rescope(is_wanted).new_price()
@@ -419,33 +460,95 @@ pub fn Ledger.quote(self, is_wanted: [Bool]) -> Money {
 // Fails unless this price may be agreed for a change to this scope.
 pub fn Ledger.check_price(self, price: Money, is_wanted: [Bool]) {
   require is_wanted.size == @lines.size
+  claim succeeds == (@total_built() <= price <= @quote(is_wanted))
 
   built = @lines.sum(line => Money(line.built))
   quote = @quote(is_wanted)
   if price < built or price > quote { fail PriceOutOfRange { built, quote } }
 }
 
+// What a concession could take off a task in a change: its unbuilt price or its fee, as quoted.
+spec fn reducible(before: Line, after: Line, fee_percent: Percent) -> Reducible {
+  if not after.is_in_scope() {
+    return Reducible { tier: :fees, amount: before.cancellation_fee(fee_percent) }
+  }
+
+  if before.is_in_scope() {
+    return Reducible { tier: :other_work, amount: before.unbuilt }
+  }
+
+  Reducible { tier: :ordered_work, amount: after.standard_unbuilt }
+}
+
+// Whether the lines now charge what was quoted for these tasks, less their cuts of the concession.
+spec fn are_fairly_cut(
+  lines: [Line],
+  tasks: [Reducible],
+  concession: Money,
+  fee_percent: Percent,
+) -> Bool {
+  lines.size == tasks.size and every i, task in tasks {
+    is_fair_cut(task.amount - lines[i].unearned(fee_percent), task, concession, tasks)
+  }
+}
+
+spec fn reducibles_in(before: [Line], after: [Line], fee_percent: Percent) -> [Reducible] {
+  range_list(0, min(before.size, after.size)).map(i => reducible(before[i], after[i], fee_percent))
+}
+
+// Whether a change took this concession off its tasks, in the agreed order and proportions.
+pub spec fn is_fair_concession(before: Ledger, after: Ledger, concession: Money) -> Bool {
+  fee_percent = before.terms.cancellation_fee_percent
+  tasks = reducibles_in(before.lines, after.lines, fee_percent)
+  are_fairly_cut(after.lines, tasks, concession, fee_percent)
+}
+
 // Changes the scope as `rescope` does, and then concedes what the quote is above the agreed price.
 pub fn Ledger.rescope_at(edit self, is_wanted: [Bool], price: Money) -> Repricing {
   require is_wanted.size == @lines.size
+  proved require @total_built() <= price <= @quote(is_wanted)
+  claim @scope() == is_wanted and @total() == price
+  claim result.old_price == (old self).total() and result.new_price() == price
+  claim result.concession == (old self).quote(is_wanted) - price
+  claim every i, line in @lines { is_fair_change((old @lines)[i], line) }
+  claim is_agreed_discount(old self, self)
+  claim result.itemizes(old @lines, is_wanted, @terms.cancellation_fee_percent)
+  claim is_fair_concession(old self, self, result.concession)
+  claim @total_conceded() <= (old self).total_conceded() + result.concession
 
   was_in_scope = @scope()
   quoted = @rescope(is_wanted)
   concession = quoted.new_price() - price
-  @concede(concession, was_in_scope)
+  tasks = @reducibles(was_in_scope)
+  @concede(concession_shares(concession, tasks))
+  prove are_fairly_cut(@lines, tasks, concession, @terms.cancellation_fee_percent)
+  prove reducibles_in(old @lines, @lines, @terms.cancellation_fee_percent) == tasks
   Repricing { ..quoted, concession }
 }
 
-// Takes a concession off the charges, just after a change from the scope `was_in_scope`.
-fn Ledger.concede(edit self, concession: Money, was_in_scope: [Bool]) {
+// What a concession can take off each task, just after a change from the scope `was_in_scope`.
+fn Ledger.reducibles(self, was_in_scope: [Bool]) -> List<Reducible> {
   require was_in_scope.size == @lines.size
-  proved require 0 <= concession <= @total() - @lines.sum(line => Money(line.built))
 
-  fee_percent = @terms.cancellation_fee_percent
-  tasks = List.filled_by(@lines.size, i => Reducible {
+  List.filled_by(@lines.size, i => Reducible {
     tier: tier_of(was_in_scope[i], @lines[i].is_in_scope()),
-    amount: @lines[i].unearned(fee_percent),
+    amount: @lines[i].unearned(@terms.cancellation_fee_percent),
   })
+}
 
-  for i, share in concession_shares(concession, tasks) { @lines[i].concede(share, fee_percent) }
+// Takes each task's cut of a concession off its charge.
+fn Ledger.concede(edit self, cuts: [Money]) {
+  spec fee_percent = (old @terms).cancellation_fee_percent
+  proved require cuts.size == @lines.size
+  proved require every i, cut in cuts { 0 <= cut <= @lines[i].unearned(fee_percent) }
+  claim @total() == (old self).total() - cuts.sum()
+  claim @total_conceded() == (old self).total_conceded() + cuts.sum()
+  claim every i, line in @lines { is_cut((old @lines)[i], line, cuts[i], fee_percent) }
+
+  for i, cut in cuts {
+    invariant every j in 0..i { is_cut((old @lines)[j], @lines[j], cuts[j], fee_percent) }
+    invariant every j in i..@lines.size { identical(@lines[j], (old @lines)[j]) }
+
+    @lines[i].concede(cut, @terms.cancellation_fee_percent)
+  }
 }

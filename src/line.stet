@@ -210,11 +210,27 @@ pub fn Line.order(edit self, discount: Money) {
   @standing = :needed
 }
 
+// How far a task's charge is below its standard one.
+pub spec fn Line.conceded(self, fee_percent: Percent) -> Money {
+  @standard_charge(fee_percent) - @charge(fee_percent)
+}
+
+// Whether this much came off what a task hasn't earned, and its built work and standard price
+// stayed.
+pub spec fn is_cut(before: Line, after: Line, cut: Money, fee_percent: Percent) -> Bool {
+  after.unearned(fee_percent) == before.unearned(fee_percent) - cut
+    and after.list_price == before.list_price
+    and after.standing == before.standing
+    and after.percent_done == before.percent_done
+    and after.built == before.built
+    and after.standard_built == before.standard_built
+    and after.standard_unbuilt == before.standard_unbuilt
+}
+
 // Takes an amount off the unbuilt price, or off the fee if the task is canceled.
 pub fn Line.concede(edit self, amount: Money, fee_percent: Percent) {
   proved require 0 <= amount <= @unearned(fee_percent)
-  claim @unearned(fee_percent) == (old self).unearned(fee_percent) - amount
-  claim identical(self, Line { ..old self, unbuilt: @unbuilt, reduced_fee: @reduced_fee })
+  claim is_cut(old self, self, amount, fee_percent)
 
   if amount == 0 { return }
   if @is_in_scope() {

@@ -1,6 +1,9 @@
 // A fixed-price project, from its bid through each report, payment and change of scope. This is the
 // library's main module. A call that fails leaves the project as it was.
-import ./ledger { Ledger, Repricing, Terms, is_agreed_discount, is_fair_change, list_price_of }
+import ./ledger {
+  Ledger, Repricing, Terms, is_agreed_discount, is_as_quoted, is_fair_change, is_fair_concession,
+  list_price_of,
+}
 import ./line { is_fair_report }
 import ./money { Amount, Money, Percent, max_amount }
 import ./plan { Plan }
@@ -99,6 +102,11 @@ pub type Project {
     }
   }
 
+  // Only a change can alter what's conceded.
+  claim every pub method except [rescope] {
+    @ledger.total_conceded() == (old self).ledger.total_conceded()
+  }
+
   // Work is noted for a feature exactly when a percentage goes up while it's in the project.
   claim every pub method {
     every feature in 0..@plan.features.size {
@@ -150,9 +158,16 @@ spec fn is_for_one_of(features: [Text], milestone: Milestone) -> Bool {
   if milestone.feature is some(name) { features.has(name) } else { true }
 }
 
+spec fn are_for_included(milestones: [Milestone], plan: Plan, has_feature: [Bool]) -> Bool {
+  every milestone in milestones {
+    if milestone.feature is some(name) { includes(plan, has_feature, name) }
+  }
+}
+
 // Fails if a milestone names a feature that isn't flagged.
 fn check_features(milestones: [Milestone], plan: Plan, has_feature: [Bool]) {
   require has_feature.size == plan.features.size
+  claim succeeds == are_for_included(milestones, plan, has_feature)
 
   for milestone in milestones {
     name = milestone.feature else continue
@@ -166,7 +181,10 @@ pub fn Project.new(take plan: Plan, agreement: Agreement) -> Project {
   claim succeeds
     == (is_valid_bid(old plan, agreement)
       and list_price_of((old plan).tasks, (old plan).tasks_needed(is_agreed)) > 0)
-  claim if succeeds { result.price() == agreement.price }
+  claim if succeeds {
+    result.price() == agreement.price and result.ledger.total_conceded() == 0
+  }
+
   claim if succeeds {
     identical(result.plan, old plan) and result.ledger.terms == agreement.terms
   }
@@ -302,17 +320,82 @@ pub fn Project.record_refund(edit self, amount: Amount) {
   @schedule.refund(amount)
 }
 
+// Whether a change drops what's there, and adds what's on offer and isn't there.
+spec fn Project.can_drop_and_add(self, change: Change) -> Bool {
+  (every name in change.drop { includes(@plan, @has_feature, name) }) and every name in change.add {
+    offers(@plan, name) and not includes(@plan, @has_feature, name)
+  }
+}
+
+// A flag for each feature, which is set if it's added, or is there and isn't dropped.
+spec fn Project.features_after(self, change: Change) -> [Bool] {
+  range_list(0, @plan.features.size).map(i => {
+    name = @plan.features[i].name
+    change.add.has(name) or (@has_feature[i] and not change.drop.has(name))
+  })
+}
+
+// Whether any price is from what's built up to the quote, and any milestones are for features that
+// remain, of which there's at least one, and add up to what's owed.
+spec fn Project.can_agree(self, change: Change, has_feature: [Bool], quote: Money) -> Bool {
+  (if change.price is some(price) { @ledger.total_built() <= price <= quote })
+    and if change.milestones is some(milestones) {
+      price = if change.price is some(agreed) { Money(agreed) } else { quote }
+      are_for_included(milestones, @plan, has_feature)
+        and has_feature.has(true)
+        and total(milestones) == max(price - @schedule.paid + @schedule.refunded, 0)
+    }
+}
+
+// A flag for each feature that would be in the project after this change.
+fn Project.features_wanted(self, change: Change) -> List<Bool> {
+  claim succeeds == @can_drop_and_add(change)
+  claim if succeeds { result == @features_after(change) }
+
+  var is_wanted = copy @has_feature
+  for name in change.drop {
+    feature = @plan.feature_number(name)
+    if not @has_feature[feature] { fail ProjectError.feature_not_included(name) }
+    is_wanted[feature] = false
+  }
+
+  for name in change.add {
+    feature = @plan.feature_number(name)
+    if @has_feature[feature] { fail ProjectError.feature_already_included(name) }
+    is_wanted[feature] = true
+  }
+
+  prove every i, feature in @plan.features {
+    is_wanted[i]
+      == (change.add.has(feature.name) or (@has_feature[i] and not change.drop.has(feature.name)))
+  }
+
+  is_wanted
+}
+
+// Fails if the price or the milestones are wrong, for a change that leaves these features and
+// tasks.
+fn Project.check_agreed(self, change: Change, has_feature: [Bool], scope: [Bool]) {
+  require has_feature.size == @plan.features.size, scope.size == @ledger.lines.size
+  claim succeeds == @can_agree(change, has_feature, @ledger.quote(scope))
+
+  if change.price is some(price) { @ledger.check_price(price, scope) }
+  milestones = change.milestones else return
+  check_features(milestones, @plan, has_feature)
+  if not has_feature.has(true) { fail ProjectError.no_feature_remains }
+  @schedule.check_total(change.price else @ledger.quote(scope), milestones)
+}
+
 // Drops and adds features, and reprices the project. To quote a change, make it on a copy.
 pub fn Project.rescope(edit self, change: Change) -> Repricing {
+  spec features = (old self).features_after(change)
+  spec quote = (old @ledger).quote((old @plan).tasks_needed(features))
+
   claim if fails { identical(self, old self) }
 
-  // It's accepted if it drops what's there and adds what isn't, and then it does just that.
+  // It's accepted exactly when it's valid, and then it drops and adds just what it names.
   claim succeeds
-    == ((every name in change.drop { includes(@plan, old @has_feature, name) })
-      and every name in change.add {
-        offers(@plan, name) and not includes(@plan, old @has_feature, name)
-      })
-
+    == ((old self).can_drop_and_add(change) and (old self).can_agree(change, features, quote))
   claim if succeeds {
     every i, feature in @plan.features {
       is_added = change.add.has(feature.name)
@@ -331,31 +414,41 @@ pub fn Project.rescope(edit self, change: Change) -> Repricing {
     result.itemizes(old @ledger.lines, @ledger.scope(), @ledger.terms.cancellation_fee_percent)
   }
 
+  // An agreed price is the revised price, and nothing else concedes anything.
+  claim if succeeds { result.concession == quote - @price() }
+  claim if succeeds and change.price is some(price) {
+    @price() == price and is_fair_concession(old @ledger, @ledger, result.concession)
+  }
+
+  claim if succeeds and change.price is none { result.concession == 0 }
+  claim if change.price is none {
+    every task, line in @ledger.lines { is_as_quoted((old self).ledger.lines[task], line) }
+  }
+
+  claim if succeeds {
+    @ledger.total_conceded() <= (old self).ledger.total_conceded() + result.concession
+  }
+
   claim @schedule.paid == old @schedule.paid and @schedule.refunded == old @schedule.refunded
   claim if succeeds {
-    is_spread_over(not_for(Set.of(change.drop), old @schedule.milestones), @schedule.milestones)
+    if change.milestones is some(milestones) {
+      @schedule.milestones == milestones.filter(milestone => milestone.amount > 0)
+    } else {
+      is_spread_over(not_for(Set.of(change.drop), old @schedule.milestones), @schedule.milestones)
+    }
   }
 
   claim if change.add.is_empty() { @price() <= (old self).price() }
-  claim if change.drop.is_empty() { @price() >= (old self).price() }
+  claim if succeeds and change.drop.is_empty() {
+    @price() + result.concession >= (old self).price()
+  }
 
-  // Dropping every feature costs the same as stopping.
+  // Dropping every feature costs the same as stopping, less any concession.
   claim if succeeds and not @has_feature.has(true) {
-    @price().units == (old self).ledger.cents_to_stop()
+    (@price() + result.concession).units == (old self).ledger.cents_to_stop()
   }
 
-  var is_wanted = copy @has_feature
-  for name in change.drop {
-    feature = @plan.feature_number(name)
-    if not @has_feature[feature] { fail ProjectError.feature_not_included(name) }
-    is_wanted[feature] = false
-  }
-
-  for name in change.add {
-    feature = @plan.feature_number(name)
-    if @has_feature[feature] { fail ProjectError.feature_already_included(name) }
-    is_wanted[feature] = true
-  }
+  is_wanted = @features_wanted(change)
 
   // A feature that isn't dropped stays, and so may its milestones.
   prove every i, feature in @plan.features {
@@ -364,12 +457,8 @@ pub fn Project.rescope(edit self, change: Change) -> Repricing {
 
   prove if change.add.is_empty() { @plan.covers(@ledger.scope(), is_wanted) }
   scope = @plan.tasks_needed(is_wanted)
-  if change.price is some(price) { @ledger.check_price(price, scope) }
-  if change.milestones is some(milestones) {
-    check_features(milestones, @plan, is_wanted)
-    if not is_wanted.has(true) { fail ProjectError.no_feature_remains }
-    @schedule.check_total(change.price else @ledger.quote(scope), milestones)
-  }
+  prove if change.drop.is_empty() { @plan.covers(scope, @has_feature) }
+  @check_agreed(change, is_wanted, scope)
 
   // Nothing is refused after this.
   repricing = match change.price {

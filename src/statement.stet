@@ -112,6 +112,7 @@ pub fn Statement.new(project: Project) -> Statement {
   claim result.refund_due == 0 or (result.refund_due > 0 and total(result.milestones) == 0)
   claim result.tasks.sum(task => task.built) <= settlement <= result.revised_price
   claim settlement.units == project.ledger.cents_to_stop()
+  claim result.conceded == project.ledger.total_conceded() and result.conceded >= 0
   claim lists_features(result.features, project, project.plan.features.size)
   claim blames_fairly(result.features, project)
   claim lists_tasks(result.tasks, project, project.plan.tasks.size)

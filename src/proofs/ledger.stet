@@ -35,5 +35,5 @@ proof fn grants_one_more(first: [Line], before: [Line], after: [Line], i: Int) {
 
   spec is_ordered = after[i].is_in_scope() and not first[i].is_in_scope()
   claim discount_granted(first[..i + 1], after) - discount_granted(first[..i], before)
-    == if is_ordered { first[i].quote() - after[i].unbuilt } else { 0 }
+    == if is_ordered { first[i].quote() - after[i].standard_unbuilt } else { 0 }
 }
