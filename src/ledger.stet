@@ -214,6 +214,15 @@ fn Ledger.canceled_work(self, is_wanted: [Bool]) -> Discounted {
   Discounted { list_price, discount }
 }
 
+// The list price of each task's unbuilt work, or 0 if a change to this scope wouldn't order it.
+fn Ledger.ordered_list_prices(self, is_wanted: [Bool]) -> List<Money> {
+  require is_wanted.size == @lines.size
+
+  List.filled_by(@lines.size, i => {
+    if is_wanted[i] and not @lines[i].is_in_scope() { @lines[i].unbuilt_list_price() } else { 0 }
+  })
+}
+
 // Each task's share of the discount that a change to this scope would carry over.
 fn Ledger.discount_shares(self, is_wanted: [Bool]) -> List<Money> {
   require is_wanted.size == @lines.size
@@ -230,10 +239,7 @@ fn Ledger.discount_shares(self, is_wanted: [Bool]) -> List<Money> {
       }
   }
 
-  weights = List.filled_by(@lines.size, i => {
-    if is_wanted[i] and not @lines[i].is_in_scope() { @lines[i].unbuilt_list_price() } else { 0 }
-  })
-
+  weights = @ordered_list_prices(is_wanted)
   canceled = @canceled_work(is_wanted)
   split(carried_discount(@terms.discount_covers, @bid, canceled, weights.sum()), weights)
 }
@@ -253,12 +259,19 @@ fn Ledger.discounts(self, is_wanted: [Bool]) -> List<Money> {
       if is_wanted[i] and line.standing is :canceled { result[i] == line.unbuilt_discount() }
     })
 
+  within_limits(@limited_shares(is_wanted))
+}
+
+// Each task's share of the discount, with the most that can come off its quote.
+fn Ledger.limited_shares(self, is_wanted: [Bool]) -> List<Share> {
+  require is_wanted.size == @lines.size
+
   amounts = @discount_shares(is_wanted)
-  within_limits(List.filled_by(@lines.size, i => Share {
+  List.filled_by(@lines.size, i => Share {
     amount: amounts[i],
     limit: @lines[i].unbuilt_discount(),
     is_returning: is_wanted[i] and @lines[i].standing is :canceled,
-  }))
+  })
 }
 
 // What a change of scope may do to one task. Built work stays as it was charged, and only work that
@@ -346,6 +359,13 @@ pub fn Ledger.rescope(edit self, is_wanted: [Bool]) -> Repricing {
   claim if is_only_adding { @total() >= (old self).total() }
   claim if not is_wanted.has(true) { @total().units == (old self).cents_to_stop() }
   claim result.discount == discount_granted(old @lines, @lines)
+  claim result.discount == (old self).discounts(is_wanted).sum()
+  claim every i, line in old @lines {
+    if is_wanted[i] and not line.is_in_scope() {
+      @lines[i].standard_unbuilt == line.quote() - (old self).discounts(is_wanted)[i]
+    }
+  }
+
   claim is_agreed_discount(old self, self)
   claim result.itemizes(old @lines, is_wanted, @terms.cancellation_fee_percent)
   claim if @terms.discount_covers is :bid_only { result.discount == 0 }
@@ -551,4 +571,48 @@ fn Ledger.concede(edit self, cuts: [Money]) {
 
     @lines[i].concede(cut, @terms.cancellation_fee_percent)
   }
+}
+
+// Whether two ledgers are the same but for their concessions.
+spec fn are_same_but_for_concessions(a: Ledger, b: Ledger) -> Bool {
+  a.terms == b.terms
+    and a.bid == b.bid
+    and a.lines.size == b.lines.size
+    and every i, line in a.lines {
+      other = b.lines[i]
+      line.list_price == other.list_price
+        and line.standing == other.standing
+        and line.percent_done == other.percent_done
+        and line.standard_built == other.standard_built
+        and line.standard_unbuilt == other.standard_unbuilt
+    }
+}
+
+// A concession is never carried over. Whatever was conceded before, a change has the same new work
+// and discount, and leaves the same standard prices. This is only here to be proved.
+pub fn change_ignores_concessions(
+  take a: Ledger,
+  take b: Ledger,
+  is_wanted: [Bool],
+) -> ProofOnly<Bool> {
+  proved require are_same_but_for_concessions(a, b), is_wanted.size == a.lines.size
+  claim result
+
+  proof discounts_ignore_concessions(a, b, is_wanted)
+  proof quotes_ignore_concessions(a.lines, b.lines, is_wanted)
+  (first, second) = (a.rescope(is_wanted), b.rescope(is_wanted))
+  prove first.discount == second.discount
+  prove first.new_work == second.new_work
+  prove every i, line in a.lines {
+    line.is_in_scope() == is_wanted[i] and b.lines[i].is_in_scope() == is_wanted[i]
+  }
+
+  prove every i, line in a.lines { line.standing == b.lines[i].standing }
+  prove every i, line in a.lines { line.standard_unbuilt == b.lines[i].standard_unbuilt }
+  prove are_same_but_for_concessions(a, b)
+  proof_only(
+    first.new_work == second.new_work
+      and first.discount == second.discount
+      and are_same_but_for_concessions(a, b)
+  )
 }
