@@ -602,14 +602,12 @@ pub fn change_ignores_concessions(
   proof quotes_ignore_concessions(a.lines, b.lines, is_wanted)
   (first, second) = (a.rescope(is_wanted), b.rescope(is_wanted))
   prove first.discount == second.discount
-  prove first.new_work == second.new_work
   prove every i, line in a.lines {
     line.is_in_scope() == is_wanted[i] and b.lines[i].is_in_scope() == is_wanted[i]
   }
 
   prove every i, line in a.lines { line.standing == b.lines[i].standing }
   prove every i, line in a.lines { line.standard_unbuilt == b.lines[i].standard_unbuilt }
-  prove are_same_but_for_concessions(a, b)
   proof_only(
     first.new_work == second.new_work
       and first.discount == second.discount

@@ -161,6 +161,10 @@ pub fn Line.advance(edit self, percent_done: Percent) {
     @percent_done,
     percent_done,
   )
+  proof earns_enough(
+    @starting_price.units, @standard_built.units, @standard_unbuilt.units, standard_earned.units,
+    @percent_done, percent_done,
+  )
   @built += earned
   @unbuilt -= earned
   @standard_built += standard_earned
@@ -179,6 +183,21 @@ proof fn leaves_enough(price: Int, left: Int, earned: Int, was_done: Int, done: 
 
   // This is the claim, multiplied by the work that remained before.
   prove (left - earned) * 100 * (100 - was_done) >= price * (100 - done) * (100 - was_done)
+}
+
+// If built work has kept up with the starting price, but for a cent in each 1%, it still has after
+// a report.
+proof fn earns_enough(start: Int, built: Int, left: Int, earned: Int, was_done: Int, done: Int) {
+  require 0 <= was_done < done <= 100, start <= built + left
+  require (built + was_done) * 100 >= start * was_done
+  require (earned + 1) * (100 - was_done) > left * (done - was_done)
+  claim (built + earned + done) * 100 >= start * done
+
+  // What's left covers the rest of the starting price, and so does the new work's share of it.
+  prove left * (done - was_done) >= (start - built) * (done - was_done)
+
+  // This gives the claim, multiplied by the work that remained before.
+  prove (built + earned + 1 + was_done) * 100 * (100 - was_done) > start * done * (100 - was_done)
 }
 
 pub fn Line.cancel(edit self) {
