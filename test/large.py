@@ -58,8 +58,21 @@ assert statement["milestones"] == [{"name": "Closing", "amount": 4 * swaps // 2}
 statuses = [feature["status"] for feature in statement["features"]]
 assert statuses == ["abandoned", "dropped"] * (swaps // 2) + ["dropped"]
 
+# The same project, where each swap has a price that makes the new task free and takes a cent off
+# each task of the groundwork, and has its own milestone.
+history, price = [], 8 * chain
+for i in range(swaps):
+    price -= chain // 100
+    milestones = [{"name": "Live", "amount": price, "feature": f"f{i + 1}"}]
+    swap = {"drop": [f"f{i}"], "add": [f"f{i + 1}"]}
+    history += [{"change": {**swap, "price": price, "milestones": milestones}}]
+statement = statement_of({**project, "history": history})
+assert statement["revised_price"] == price and statement["milestones"] == milestones
+assert statement["conceded"] == 8 * (chain + 1) - price
+assert [task["charge"] for task in statement["tasks"]] == [6] * chain + [0] * (swaps + 1)
+
 # The highest bid for the cheapest task, and then the dearest addition, nearly double the limit.
-statement = statement_of({
+project = {
     "tasks": [{"name": "a", "list_price": 1}, {"name": "b", "list_price": MAX_AMOUNT - 1}],
     "features": [{"name": "a", "needs": ["a"]}, {"name": "b", "needs": ["b"]}],
     "agreement": agreement(["a"], [1, MAX_AMOUNT - 1], fee_percent=100),
@@ -70,6 +83,14 @@ statement = statement_of({
         {"change": {"add": ["a", "b"]}},
         {"payment": MAX_AMOUNT},
     ],
-})
+}
+statement = statement_of(project)
 assert statement["revised_price"] == 2 * MAX_AMOUNT - 1
 assert statement["due_on_stopping"] == MAX_AMOUNT - 1
+
+# An agreed price can be anything from the quote down to what's built, even above the limit on a bid.
+for price in [2 * MAX_AMOUNT - 2, 132 * MAX_AMOUNT // 100]:
+    history = project["history"] + [{"change": {"price": price}}]
+    statement = statement_of({**project, "history": history})
+    assert statement["revised_price"] == price
+    assert statement["conceded"] == 2 * MAX_AMOUNT - 1 - price
