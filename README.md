@@ -44,10 +44,11 @@ Payments
 If the client stops now, they owe 1,830.00.
 ```
 
-`--drop` and `--add` can be repeated, and together quote one change. The file is never written, so
-add the change to its history once it's agreed. `--json` prints the same figures as JSON, and with no
-file the command reads standard input. It exits with 1 if the project is refused, 2 for a wrong
-option or a file that can't be read, and 3 if the output couldn't be written.
+`--drop` and `--add` can be repeated, and together quote one change. `--price AMOUNT` gives it an
+agreed price, with or without those, so adding `--price 8000` above grants the even trade. The file is
+never written, so add the change to its history once it's agreed. `--json` prints the same figures as
+JSON, and with no file the command reads standard input. It exits with 1 if the project is refused, 2
+for a wrong option or a file that can't be read, and 3 if the output couldn't be written.
 
 | In the file | What it holds |
 |-|-|
@@ -57,6 +58,7 @@ option or a file that can't be read, and 3 if the output couldn't be written.
 | `agreement.milestones` | Each one's `name` and `amount`, and optionally the `feature` that it's for. They add up to the price |
 | `agreement.terms` | `cancellation_fee_percent` and `discount_covers`, which are explained below |
 | `history` | In order, any of `{"progress": {"catalog": 50}}` (the whole percentage done so far), `{"payment": 3000}`, `{"refund": 200}` and `{"change": {"drop": ["shop"], "add": ["booking"]}}` |
+| A `change` | Any of `drop`, `add`, an agreed `price` for the whole project, and `milestones` in the agreement's form |
 
 ## How it prices
 
@@ -75,6 +77,22 @@ option or a file that can't be read, and 3 if the output couldn't be written.
   remaining milestones in proportion. What was paid above the price is due as a refund.
 - While no feature remains, all that's owed is due now, and the statement shows it as one milestone
   named `Closing`. If the client adds a feature later, the unpaid milestones return.
+
+### A change with an agreed price or its own milestones
+
+- The change is quoted as usual. Its `price` can be from what's built in all up to that quote, and the
+  difference is the concession. That comes off these, in proportion within each, and each is used up
+  before the next:
+  1. the unbuilt price of the tasks that the change orders;
+  2. the fees still charged on all canceled tasks;
+  3. the unbuilt price of the project's other tasks.
+- Progress, credits, fees and stopping then go by the reduced prices.
+- New work and its discount go by *standard* prices, which are what the tasks would cost had no price
+  ever been agreed. So a concession never carries over, and a canceled task that's ordered again loses
+  the concession on its unbuilt part.
+- The statement's `conceded` is what the project would cost at standard prices, less the revised price.
+- A change's `milestones` replace all unpaid ones. A feature has to remain, they can only name features
+  that do, and they have to add up to what's then owed, which is 0 if a refund is due.
 
 ## The library
 
@@ -127,7 +145,7 @@ These are proved of every call to the library that returns.
 **Requests**
 
 - A plan, a bid, a change, a report of progress, a payment or a refund is accepted exactly when it's
-  valid, and one that's refused changes nothing.
+  valid, and one that's refused changes nothing. That includes a change's price and milestones.
 - A project starts with the agreement's features, price and milestones. It's always priced by the
   agreement's terms and the plan's list prices.
 - A change drops and adds just the features that it names. A report alters just the task that it
@@ -139,18 +157,32 @@ These are proved of every call to the library that returns.
   the sum of one charge for each task.
 - A task is charged in full if a remaining feature needs it, directly or through other tasks.
   Otherwise it's charged only for what's built, plus the fee.
-- A report earns its share of what was left to earn, rounded down. So a task has earned no more than
-  its percentage of its price, and no less than that percentage of what it cost when work began, but
-  for a cent of rounding for each 1% done.
-- No call lowers a task's progress or what its built work has earned. A change of scope alters
-  neither, and doesn't reprice a task that stays.
-- Each figure in a change's breakdown is the total for the tasks that it canceled or ordered, and
-  together they lead from the old price to the new one.
-- Dropping features never raises the price, and adding features never lowers it.
+- A report earns its share of what was left to earn, rounded down. So at standard prices, a task has
+  earned no more than its percentage of its price, and no less than that percentage of what it cost
+  when work began, but for a cent of rounding for each 1% done.
+- No call lowers a task's progress or what its built work has earned. A change alters neither, and
+  only reprices a task that stays if it has an agreed price.
+- Each figure in a change's quote is the total for the tasks that it canceled or ordered. Together with
+  the concession, they lead from the old price to the new one.
+- Dropping features never raises the price, and adding features only lowers it by a concession.
 - The amount due on stopping is what's built plus the fee on the rest, less what's been paid and not
-  refunded. Stopping costs the same as dropping every feature, and never more than finishing.
+  refunded. A reduced fee stays reduced. Stopping costs what dropping every feature is quoted at, never
+  more than finishing, and never less than what's built.
+
+**Concessions**
+
+- An agreed price is the revised price, to the cent, and the concession is the quote less that price.
+- It comes off ordered work, then fees, then other work, and each task gives up its proportion to
+  within a cent.
+- No task is charged more than its standard price. `conceded` is the total of the differences, so it's
+  never negative. It starts at 0, and only a change with a price can raise it, by no more than its
+  concession.
+- Whatever was conceded before, a change has the same new work and discount, and quotes the work that
+  it orders at the same standard prices.
 
 **The discount**
+
+These go by standard prices.
 
 - A task that's new to the project costs no more than its list price.
 - Under `bid_only` a change gives no discount, and under `swaps` no more than the work that it
@@ -163,7 +195,8 @@ These are proved of every call to the library that returns.
 
 - Payments received plus remaining milestones, less any refund, equal the revised price. There's
   never both a refund and a milestone due.
-- In the project's schedule, a payment settles the earliest milestones first. After a change, each
+- In the project's schedule, a payment settles the earliest milestones first. After a change with its
+  own milestones, the schedule has just those, in order, less any of 0. After any other change, each
   milestone that remains has its proportion of what's owed, to within a cent.
 - A milestone there keeps its name and its feature, and none is ever due for a feature that has gone.
 - While there's a feature, the statement shows the schedule's milestones. While there's none, it
@@ -182,11 +215,14 @@ tested:
 
 - Which share gets a spare cent, how a change's discount is divided among the tasks that it orders,
   and how much less is given when canceled work can't take its share.
-- That a change keeps the milestones in order, without leaving one out or repeating it.
+- That a change without its own milestones keeps the old ones in order, and doesn't leave one out or
+  repeat it.
+- That over a whole history, `conceded` is the difference from the same history with no prices. The
+  proofs take one call at a time.
 - Whether a task in the project is labeled needed or reusable.
 - That an abandoned feature needs the wasted task, and that every feature that has gone and lost
   such work is labeled abandoned.
-- Which reason is given for a refusal.
+- Which reason is given for a refusal, and the amounts in its message.
 - Reading the file, replaying its history, the options, and printing as text or JSON, which includes
   the row `Due now`.
 
@@ -194,6 +230,6 @@ Generated projects are compared with a slow model, on every figure and label of 
 each change. The printed rows of generated histories are added up, and a script runs a project of
 100,000 tasks and 200 changes.
 
-Indexes and sums are checked at run time, so it isn't proved that a call never panics. A price, the
-total of the list prices and the total of the payments can each be up to 10^15, which keeps sums
-exact, and more is refused.
+Indexes and sums are checked at run time, so it isn't proved that a call never panics. The bid's
+price, the total of the list prices and the total of the payments can each be up to 10^15, which keeps
+sums exact, and more is refused.
