@@ -2,7 +2,13 @@
 
 ## Open questions about the spec
 
-None.
+- **May a minimum fee be more than what's left of its task's price?** The ticket charges the minimum
+  whenever a task is canceled, but a discount, progress or a concession can leave less than that
+  unbuilt. Canceling the task would then cost more than finishing it, against rule 6. So for now a fee
+  stops at the task's unbuilt price, and a finished task has none. With a minimum of 400, checkout's
+  fee at 90% done is the 160.00 that's left, and the developer bears the other 240.00. The limit is on
+  each task, even in a swap or beside other tasks' credits, so that a fee doesn't depend on what else
+  is in the change. To charge the whole minimum, the owner would have to relax rule 6.
 
 ## Rules that must always hold
 
@@ -20,6 +26,10 @@ None.
 11. A concession never grows: `conceded` is never negative, and only a change with a price can raise it.
 12. No concession touches what built work has already earned, and neither the price nor the total cost
     of stopping is ever below that.
+13. A task is never charged more than one fee at a time, however many features shared it and however
+    often it's been canceled.
+14. The amount due on stopping is what dropping every feature is quoted at, less what's been paid and
+    not refunded.
 
 ## Other rules
 
@@ -35,9 +45,12 @@ The owner has settled these:
 - Work is "reusable" if the project needs it, though all of the features that needed it when it was
   begun have gone. The order of the changes doesn't matter. Work that the developer could sell to
   another client earns this client no credit.
-- The terms for canceled work are one percentage, charged on the part of a canceled task that wasn't
-  built. It applies to swaps, drops and stopping alike, and only a concession reduces the fee.
-  There's no non-refundable deposit, and no minimum price.
+- A canceled task's fee is the terms' percentage of the part that wasn't built, or the task's minimum
+  fee if that's more (but see the open question). It applies to swaps, drops and stopping alike, and
+  each time that the task is canceled. There's no non-refundable deposit, and no minimum price.
+- A minimum fee above its task's list price is refused, even if the task is never ordered.
+- A concession can take a fee below its minimum. One on a task's unbuilt price doesn't reduce the
+  minimum, and `conceded` goes by the same minimums with and without agreed prices.
 - The agreement allows the discount in one of three scopes: on the bid only, on work that's swapped
   in, or on all new work. Work that stays in the project never loses it.
 - Each swap is priced on its own. So a swap for larger work, once it's swapped back, doesn't recover
