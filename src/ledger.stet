@@ -10,7 +10,8 @@ import ./plan { Task }
 part proofs/ledger
 
 pub data Terms {
-  // The share of a canceled task's unbuilt price that the client still pays.
+  // The share of a canceled task's unbuilt price that the client still pays. A task's own
+  // minimum fee may raise that.
   cancellation_fee_percent: Percent,
   discount_covers: DiscountScope,
 }
@@ -100,7 +101,11 @@ pub fn Ledger.new(tasks: [Task], is_in_bid: [Bool], price: Amount, terms: Terms)
   var lines = List<Line>()
   for i, task in tasks {
     lines.push(
-      if is_in_bid[i] { Line.in_bid(task.list_price, shares[i]) } else { Line(task.list_price) }
+      if is_in_bid[i] {
+        Line.in_bid(task.list_price, shares[i], task.minimum_fee)
+      } else {
+        Line(task.list_price, task.minimum_fee)
+      }
     )
   }
 

@@ -10,6 +10,7 @@ pub type Standing =
 // nothing moves it back, so a change of scope can only ever reprice work that isn't done.
 pub type Line {
   pub readonly list_price: Amount,
+  pub readonly minimum_fee: Amount,
   pub readonly standing: Standing = :unordered,
   pub readonly percent_done: Percent = 0,
   pub readonly built: Amount = 0,
@@ -43,11 +44,13 @@ pub type Line {
       and if old @percent_done > 0 { @starting_price == old @starting_price }
   }
 
-pub fn Line.new(list_price: Amount) -> Line { Line { list_price } }
+pub fn Line.new(list_price: Amount, minimum_fee: Amount = 0) -> Line {
+  Line { list_price, minimum_fee }
+}
 
 // A task of the original bid, at its share of the fixed price.
-pub fn Line.in_bid(list_price: Amount, share: Amount) -> Line {
-  Line { list_price, standing: :needed, unbuilt: share, standard_unbuilt: share }
+pub fn Line.in_bid(list_price: Amount, share: Amount, minimum_fee: Amount = 0) -> Line {
+  Line { list_price, minimum_fee, standing: :needed, unbuilt: share, standard_unbuilt: share }
 }
 
 pub fn Line.is_in_scope(self) -> Bool {
@@ -72,16 +75,31 @@ pub fn Line.unbuilt_discount(self) -> Money {
   max(@unbuilt_list_price() - @standard_unbuilt, 0)
 }
 
-// The terms' share of the unbuilt price, rounded down to a cent, unless a concession left less.
+// The terms' share of an unbuilt price, rounded down to a cent, or the minimum if that's more. It's
+// the whole unbuilt price if that doesn't cover the minimum.
+spec fn full_fee_cents(unbuilt: Money, minimum: Money, fee_percent: Percent) -> Int {
+  if unbuilt < minimum { return unbuilt.units }
+  max(unbuilt.units * fee_percent / 100, minimum.units)
+}
+
+// The fee for canceling this much unbuilt work. The minimum stops at the price of that work, or
+// canceling a task could cost more than finishing it.
+fn Line.fee_on(self, unbuilt: Amount, fee_percent: Percent) -> Money {
+  claim result.units == full_fee_cents(unbuilt, @minimum_fee, fee_percent)
+
+  max(fraction_of(unbuilt, fee_percent, 100), min(@minimum_fee, unbuilt))
+}
+
+// The full fee on the unbuilt price, unless a concession left less.
 pub spec fn Line.fee_cents(self, fee_percent: Percent) -> Int {
-  by_terms = @unbuilt.units * fee_percent / 100
+  by_terms = full_fee_cents(@unbuilt, @minimum_fee, fee_percent)
   if @reduced_fee is some(reduced) { min(by_terms, reduced.units) } else { by_terms }
 }
 
 pub fn Line.cancellation_fee(self, fee_percent: Percent) -> Money {
   claim result.units == @fee_cents(fee_percent)
 
-  fee = fraction_of(@unbuilt, fee_percent, 100)
+  fee = @fee_on(@unbuilt, fee_percent)
   if @reduced_fee is some(reduced) { min(fee, reduced) } else { fee }
 }
 
@@ -111,12 +129,15 @@ pub fn Line.unearned(self, fee_percent: Percent) -> Money {
 // What this task would add to the project's price had no concession ever been made.
 pub fn Line.standard_charge(self, fee_percent: Percent) -> Money {
   claim result >= @charge(fee_percent)
-  claim result.units
-    == @standard_built.units
-      + @standard_unbuilt.units * (if @is_in_scope() { 100 } else { fee_percent }) / 100
+  claim (result - @standard_built).units
+    == if @is_in_scope() {
+      @standard_unbuilt.units
+    } else {
+      full_fee_cents(@standard_unbuilt, @minimum_fee, fee_percent)
+    }
 
   if @is_in_scope() { return @standard_built + @standard_unbuilt }
-  @standard_built + fraction_of(@standard_unbuilt, fee_percent, 100)
+  @standard_built + @fee_on(@standard_unbuilt, fee_percent)
 }
 
 // The share of what was left to earn that the new work is of the work that was left, rounded down.

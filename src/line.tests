@@ -74,3 +74,46 @@ test "a task that's ordered again keeps only the concession on its built part" {
   line.cancel()
   expect line.cancellation_fee(10) == 40
 }
+
+test "the fee is the percentage or the minimum, whichever is more" {
+  (minimum, fee) = each((Money(0), Money(60)), (59.99, 60), (60, 60), (60.01, 60.01), (600, 600))
+  var line = Line.in_bid(1000, 800, minimum)
+  line.advance(25)
+  expect line.charge(10) == 800 and line.charge_if_canceled(10) == 200 + fee
+
+  line.cancel()
+  expect line.charge(10) == 200 + fee and line.standard_charge(10) == 200 + fee
+}
+
+test "a minimum stops at the unbuilt price, so canceling never costs more than finishing" {
+  (minimum, done, fee) = each((Money(800.01), 0, Money(800)), (400, 90, 80), (400, 100, 0))
+  var line = Line.in_bid(1000, 800, minimum)
+  line.advance(done)
+  line.cancel()
+  expect line.cancellation_fee(10) == fee and line.charge(10) == 800
+}
+
+test "a task that was never ordered isn't charged its minimum" {
+  expect Line(1000, 400).charge(10) == 0 and Line(1000, 400).charge_if_canceled(10) == 0
+}
+
+test "a concession on the unbuilt price only lowers the fee once less than the minimum is left" {
+  (concession, fee) = each((Money(100), Money(300)), (500, 300), (500.01, 299.99), (800, 0))
+  var line = Line.in_bid(1000, 800, 300)
+  line.concede(concession, 10)
+  line.cancel()
+  expect line.charge(10) == fee and line.standard_charge(10) == 300
+}
+
+test "a fee stays below its minimum after a concession, until the task is ordered again" {
+  var line = Line.in_bid(1000, 800, 300)
+  line.cancel()
+  line.concede(250, 10)
+  expect line.charge_if_canceled(10) == 50 and line.standard_charge(10) == 300
+
+  line.order(0)
+  expect line.charge(10) == 1000
+
+  line.cancel()
+  expect line.charge(10) == 300
+}

@@ -19,6 +19,7 @@ type FeatureNumber = Int where 0 <= it < feature_count
 
 data Bid {
   list_cents: [u16; task_count],
+  minimum_percents: [Percent; task_count],  // Each minimum fee, as a share of the list price.
   builds_on: [[TaskNumber?; 2]; task_count],
   feature_tasks: [(TaskNumber, TaskNumber); feature_count],
   has_feature: [Bool; feature_count],
@@ -103,6 +104,10 @@ fn Bid.needs(self, has_feature: [Bool], task: Int) -> Bool {
 
 fn Bid.feature_needs(self, feature: Int, task: Int) -> Bool {
   @needs(List.filled_by(feature_count, i => i == feature), task)
+}
+
+fn Bid.minimum_cents(self, task: Int) -> Int {
+  Int(@list_cents[task]) * @minimum_percents[task] / 100
 }
 
 fn Bid.weights(self) -> List<Int> {
@@ -317,7 +322,10 @@ fn Model.change(edit self, flips: [Bool], offer: Offer) -> Breakdown {
     (was_needed, is_needed) = (@needs(i), @bid.needs(after, i))
     edit task = @tasks[i]
     if was_needed and not is_needed {
-      task.fee = task.unbuilt * @bid.fee_percent / 100
+      task.fee = max(task.unbuilt * @bid.fee_percent / 100, @bid.minimum_cents(i))
+
+      // Canceling a task never costs more than finishing it.
+      if task.fee > task.unbuilt { task.fee = task.unbuilt }
       breakdown.credit += task.unbuilt
       breakdown.fee += task.fee
     } else if is_needed and not was_needed {
@@ -375,6 +383,7 @@ fn Bid.project(self) -> Project {
     name: "t{i}",
     list_price: Money.units(@list_cents[i]),
     needs: @builds_on[i].filter_map(other => other.map(n => "t{n}")),
+    minimum_fee: Money.units(@minimum_cents(i)),
   })
 
   features = List.filled_by(feature_count, i => Feature {
@@ -522,6 +531,7 @@ test "a project agrees with the model after every step" (bid: Bid, steps: List<S
 fn ordinary_bid(edit rng: random.Rng) -> Bid {
   var bid = Bid {
     list_cents: [0; task_count],
+    minimum_percents: [0; task_count],
     builds_on: [[none; 2]; task_count],
     feature_tasks: [(0, 0); feature_count],
     has_feature: [false; feature_count],
@@ -582,5 +592,14 @@ test "a long project with ordinary amounts agrees with the model" (seed: u64) {
     for has_deals in [false, true] {
       expect_agreement(bid, List.filled_by(30, _ => ordinary_step(edit rng, has_deals)))
     }
+  }
+}
+
+test "a long project with minimum fees agrees with the model" (seed: u64) {
+  var rng = random.new(seed)
+  for _ in 0..5 {
+    var bid = ordinary_bid(edit rng)
+    for edit percent in bid.minimum_percents { percent = rng.below(101) }
+    expect_agreement(bid, List.filled_by(30, _ => ordinary_step(edit rng, has_deals: true)))
   }
 }

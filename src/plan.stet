@@ -3,7 +3,12 @@ import graph
 import ./money { Amount, Money, max_amount }
 
 // A piece of work, with the names of the tasks that it builds on.
-pub data Task { name: Text, list_price: Amount, needs: List<Text> = [] }
+pub data Task {
+  name: Text,
+  list_price: Amount,
+  needs: List<Text> = [],
+  minimum_fee: Amount = 0,  // The least fee for canceling it, if that much of its price is unbuilt.
+}
 
 // Something that the client can order, with the names of the tasks that it depends on.
 pub data Feature { name: Text, needs: List<Text> }
