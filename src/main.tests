@@ -1,5 +1,6 @@
 // These tests run the real main on a simulated machine.
 import server/scenarios { CommandResult, run_command }
+import ./money { Money }
 
 const example: Str = embed "../examples/website.json"
 const swapped: Str = embed "../examples/website-swapped.txt"
@@ -14,6 +15,11 @@ fn example_and(events: Str) -> Text { example.replace("50}}", "50}}, {events}") 
 fn example_with(events: Str) -> Text {
   (start, _) = example.cut_text(`"history"`)
   start + `"history": [` + events + "]}"
+}
+
+// Gives one task of a project's file a minimum fee.
+fn with_minimum(source: Str, task: Str, fee: Money) -> Text {
+  source.replace("\"name\": \"{task}\"", "\"name\": \"{task}\", \"minimum_fee\": {fee}")
 }
 
 test "a swap is priced the same as a quote and as history" with scenarios {
@@ -255,6 +261,10 @@ test "each refusal says what's wrong" with scenarios {
       (
         example.replace("3500", "1000000000000000"),
         "the list prices add up to more than 1000000000000000.00",
+      ),
+      (
+        with_minimum(example, "calendar", 3500.01),
+        `the minimum fee of the task "calendar" is more than its list price`,
       ),
       (
         example_and(`{"payment": 1000000000000000}`),

@@ -19,6 +19,7 @@ pub type PlanError =
   | unknown_task(Text)
   | unknown_feature(Text)
   | too_expensive
+  | minimum_above_list_price(Text)
 
 pub PlanError is Shown {
   fn text(self) -> Text {
@@ -28,6 +29,8 @@ pub PlanError is Shown {
       :unknown_task(name) => "there's no task named \"{name}\""
       :unknown_feature(name) => "there's no feature named \"{name}\""
       :too_expensive => "the list prices add up to more than {max_amount}"
+      :minimum_above_list_price(name) =>
+        "the minimum fee of the task \"{name}\" is more than its list price"
     }
   }
 }
@@ -63,7 +66,8 @@ spec fn are_named(numbers: [Size], names: [Text], tasks: [Task]) -> Bool {
     and every i, number in numbers { number < tasks.size and tasks[number].name == names[i] }
 }
 
-// Whether each name means one thing, and the list prices fit in an amount.
+// Whether each name means one thing, the list prices fit in an amount, and no minimum fee is above
+// its list price.
 spec fn is_valid_plan(tasks: [Task], features: [Feature]) -> Bool {
   (every i, task in tasks {
     every j in 0..i { tasks[j].name != task.name }
@@ -74,6 +78,7 @@ spec fn is_valid_plan(tasks: [Task], features: [Feature]) -> Bool {
     and (every task in tasks { are_known(task.needs, tasks) })
     and (every feature in features { are_known(feature.needs, tasks) })
     and tasks.sum(task => Money(task.list_price)) <= max_amount
+    and (every task in tasks { task.minimum_fee <= task.list_price })
 }
 
 spec fn are_known(names: [Text], tasks: [Task]) -> Bool {
@@ -100,6 +105,7 @@ pub fn Plan.new(take tasks: List<Task>, take features: List<Feature>) -> Plan {
     task_numbers[task.name] = number
     total += task.list_price
     if total > max_amount { fail PlanError.too_expensive }
+    if task.minimum_fee > task.list_price { fail PlanError.minimum_above_list_price(task.name) }
   }
 
   var feature_numbers = Map<Text, Size>()

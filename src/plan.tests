@@ -34,3 +34,10 @@ test "the list prices have to fit in an amount" {
   expect Plan([most], []).tasks.size == 1
   expect Plan([most, task("more")], []) fails PlanError.too_expensive
 }
+
+test "a minimum fee can be up to the list price, even if no feature needs the task" {
+  expect Plan([Task { ..task("a"), minimum_fee: 100 }], []).tasks[0].minimum_fee == 100
+
+  tasks = [task("a"), Task { ..task("b"), minimum_fee: 100.01 }]
+  expect Plan(tasks, []) fails PlanError.minimum_above_list_price("b")
+}

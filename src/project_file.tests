@@ -52,6 +52,12 @@ test "a number that's out of range, or a field that's unknown, is refused" {
   expect History.read(example_and(event)) fails json.Error { .. }
 }
 
+test "a minimum fee is an amount like any other" {
+  minimum = each("-1", "0.005", "1000000000000000.01", "true")
+  source = example.replace(`"name": "checkout"`, `"name": "checkout", "minimum_fee": ` + minimum)
+  expect History.read(source) fails json.Error { .. }
+}
+
 test "a damaged file is refused or priced, and never panics" (position: u16, new_byte: u8?) {
   var source = example_and(`{"change": {"drop": ["shop"], "add": ["booking"]}}`)
   index = Int(position) % source.size
