@@ -51,12 +51,16 @@ pub type Ledger {
   pub readonly lines: List<Line>,
   pub readonly bid: Discounted,
 }
-  // The terms, the bid's rate and the list prices are settled once, and no call changes them.
+  // The terms, the bid's rate, the list prices and the minimum fees are settled once, and no call
+  // changes them.
   claim every method {
     @terms == old @terms
       and @bid == old @bid
       and @lines.size == old @lines.size
-      and every i, line in @lines { line.list_price == (old @lines)[i].list_price }
+      and every i, line in @lines {
+        line.list_price == (old @lines)[i].list_price
+          and line.minimum_fee == (old @lines)[i].minimum_fee
+      }
   }
 
 // What the flagged tasks list at.
@@ -74,6 +78,7 @@ pub spec fn Ledger.is_bid_for(self, tasks: [Task], price: Money) -> Bool {
     and @bid.discount == max(@bid.list_price - price, 0)
     and every i, line in @lines {
       line.list_price == tasks[i].list_price
+        and line.minimum_fee == tasks[i].minimum_fee
         and line.percent_done == 0
         and line.unbuilt == line.standard_unbuilt
         and if line.is_in_scope() {
@@ -285,6 +290,7 @@ fn Ledger.limited_shares(self, is_wanted: [Bool]) -> List<Share> {
 pub spec fn is_fair_change(before: Line, after: Line) -> Bool {
   is_ordered = after.is_in_scope() and not before.is_in_scope()
   after.list_price == before.list_price
+    and after.minimum_fee == before.minimum_fee
     and after.percent_done == before.percent_done
     and after.built == before.built
     and after.standard_built == before.standard_built
@@ -578,7 +584,8 @@ fn Ledger.concede(edit self, cuts: [Money]) {
   }
 }
 
-// Whether two ledgers are the same but for their concessions.
+// Whether two ledgers are the same but for their concessions. Their minimum fees may differ too,
+// since new work and its discount don't depend on those.
 spec fn are_same_but_for_concessions(a: Ledger, b: Ledger) -> Bool {
   a.terms == b.terms
     and a.bid == b.bid

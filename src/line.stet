@@ -38,9 +38,10 @@ pub type Line {
   claim (@standard_built.units + @percent_done) * 100 >= @starting_price.units * @percent_done
   claim @starting_price <= @standard_built + @standard_unbuilt
 
-  // No call changes the list price, or the starting price once work has begun.
+  // No call changes the list price or the minimum fee, or the starting price once work has begun.
   claim every method {
     @list_price == old @list_price
+      and @minimum_fee == old @minimum_fee
       and if old @percent_done > 0 { @starting_price == old @starting_price }
   }
 
@@ -97,7 +98,19 @@ pub spec fn Line.fee_cents(self, fee_percent: Percent) -> Int {
 }
 
 pub fn Line.cancellation_fee(self, fee_percent: Percent) -> Money {
+  spec percentage = @unbuilt.units * fee_percent / 100
+
   claim result.units == @fee_cents(fee_percent)
+
+  // The client never pays both the percentage and the minimum, or more than finishing would cost.
+  claim result.units <= max(percentage, @minimum_fee.units) and result <= @unbuilt
+
+  // Without a concession, it only falls short of the minimum if it's the whole unbuilt price.
+  claim if @reduced_fee is none {
+    result.units >= percentage and (result >= @minimum_fee or result == @unbuilt)
+  }
+
+  claim if @reduced_fee is none and @minimum_fee == 0 { result.units == percentage }
 
   fee = @fee_on(@unbuilt, fee_percent)
   if @reduced_fee is some(reduced) { min(fee, reduced) } else { fee }
@@ -115,6 +128,7 @@ pub fn Line.charge(self, fee_percent: Percent) -> Money {
   claim @built <= result <= @built + @unbuilt
   claim if @is_in_scope() { result == @built + @unbuilt }
   claim if not @is_in_scope() { result == @charge_if_canceled(fee_percent) }
+  claim if @standing is :unordered { result == 0 }
 
   if @is_in_scope() { @built + @unbuilt } else { @charge_if_canceled(fee_percent) }
 }
@@ -149,6 +163,7 @@ spec fn cents_earned(left: Money, was_done: Percent, done: Percent) -> Int {
 // nothing else.
 pub spec fn is_fair_report(before: Line, after: Line) -> Bool {
   after.list_price == before.list_price
+    and after.minimum_fee == before.minimum_fee
     and after.standing == before.standing
     and after.reduced_fee == before.reduced_fee
     and after.percent_done >= before.percent_done
@@ -260,6 +275,7 @@ pub spec fn Line.conceded(self, fee_percent: Percent) -> Money {
 pub spec fn is_cut(before: Line, after: Line, cut: Money, fee_percent: Percent) -> Bool {
   after.unearned(fee_percent) == before.unearned(fee_percent) - cut
     and after.list_price == before.list_price
+    and after.minimum_fee == before.minimum_fee
     and after.standing == before.standing
     and after.percent_done == before.percent_done
     and after.built == before.built

@@ -81,6 +81,7 @@ pub type Project {
 
   // The ledger prices the plan's tasks, and no call changes the plan, the terms or the bid's rate.
   claim every task, line in @ledger.lines { line.list_price == @plan.tasks[task].list_price }
+  claim every task, line in @ledger.lines { line.minimum_fee == @plan.tasks[task].minimum_fee }
   claim every pub method {
     identical(@plan, old @plan)
       and @ledger.terms == old @ledger.terms
