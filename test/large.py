@@ -71,6 +71,17 @@ assert statement["revised_price"] == price and statement["milestones"] == milest
 assert statement["conceded"] == 8 * (chain + 1) - price
 assert [task["charge"] for task in statement["tasks"]] == [6] * chain + [0] * (swaps + 1)
 
+# The same project, where each task costs 8 and has a minimum of up to its list price of 10.
+minimums = [{**task, "minimum_fee": i % 11} for i, task in enumerate(tasks)]
+statement = statement_of({**project, "tasks": minimums})
+assert statement["due_on_stopping"] == sum(min(i % 11, 8) for i in range(chain + 1))
+
+# Canceled work comes back at its list price, which covers any minimum. After it's been canceled a
+# hundred times, each task has one fee.
+history = [{"change": {kind: ["f0"]}} for _ in range(swaps // 2) for kind in ["drop", "add"]]
+statement = statement_of({**project, "tasks": minimums, "history": history[:-1]})
+assert [task["charge"] for task in statement["tasks"]] == [i % 11 for i in range(chain + 1)]
+
 # The highest bid for the cheapest task, and then the dearest addition, nearly double the limit.
 project = {
     "tasks": [{"name": "a", "list_price": 1}, {"name": "b", "list_price": MAX_AMOUNT - 1}],
@@ -94,3 +105,10 @@ for price in [2 * MAX_AMOUNT - 2, 132 * MAX_AMOUNT // 100]:
     statement = statement_of({**project, "history": history})
     assert statement["revised_price"] == price
     assert statement["conceded"] == 2 * MAX_AMOUNT - 1 - price
+
+# The largest minimum is charged in full, beside the fee on the highest bid.
+project["tasks"][1]["minimum_fee"] = MAX_AMOUNT - 1
+project["agreement"]["terms"]["cancellation_fee_percent"] = 50
+history = [{"change": {"add": ["b"]}}, {"change": {"drop": ["a", "b"]}}]
+statement = statement_of({**project, "history": history})
+assert [task["charge"] for task in statement["tasks"]] == [MAX_AMOUNT // 2, MAX_AMOUNT - 1]
