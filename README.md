@@ -52,7 +52,7 @@ for a wrong option or a file that can't be read, and 3 if the output couldn't be
 
 | In the file | What it holds |
 |-|-|
-| `tasks` | Each task's `name` and `list_price`, and any other tasks that it `needs` |
+| `tasks` | Each task's `name` and `list_price`, any other tasks that it `needs`, and optionally a `minimum_fee` for canceling it, up to its list price |
 | `features` | Each feature's `name` and the tasks that it `needs`, including features that are only ordered later |
 | `agreement` | The `features` of the bid, its `price`, its `milestones` and its `terms` |
 | `agreement.milestones` | Each one's `name` and `amount`, and optionally the `feature` that it's for. They add up to the price |
@@ -66,6 +66,10 @@ for a wrong option or a file that can't be read, and 3 if the output couldn't be
   its price for as long as any feature needs it.
 - When nothing needs a task, the client pays for the part that's built, and
   `cancellation_fee_percent` of the rest. Stopping is the same as dropping every feature.
+- The fee is the task's `minimum_fee` if that's more. With a minimum of 400 on checkout, the swap above
+  has a fee of 520.00. But a fee is never more than the task's unbuilt price, so that canceling can't
+  cost more than finishing. A nearly finished task may pay less than its minimum, and a finished one
+  pays no fee.
 - New work costs its list price, less the discount that `discount_covers` allows:
   - `bid_only`: none.
   - `swaps`: the discount on the unbuilt work that the same change cancels. If the new work has a
@@ -87,6 +91,8 @@ for a wrong option or a file that can't be read, and 3 if the output couldn't be
   2. the fees still charged on all canceled tasks;
   3. the unbuilt price of the project's other tasks.
 - Progress, credits, fees and stopping then go by the reduced prices.
+- A concession can take a fee below its minimum. One on a task's unbuilt price leaves the minimum as it
+  is, though the fee still can't be more than what's left of that price.
 - New work and its discount go by *standard* prices, which are what the tasks would cost had no price
   ever been agreed. So a concession never carries over, and a canceled task that's ordered again loses
   the concession on its unbuilt part.
@@ -145,9 +151,10 @@ These are proved of every call to the library that returns.
 **Requests**
 
 - A plan, a bid, a change, a report of progress, a payment or a refund is accepted exactly when it's
-  valid, and one that's refused changes nothing. That includes a change's price and milestones.
+  valid, and one that's refused changes nothing. That includes a change's price and milestones, and a
+  task's minimum fee.
 - A project starts with the agreement's features, price and milestones. It's always priced by the
-  agreement's terms and the plan's list prices.
+  agreement's terms and the plan's list prices and minimum fees.
 - A change drops and adds just the features that it names. A report alters just the task that it
   names, and a payment or a refund alters no task.
 
@@ -156,7 +163,10 @@ These are proved of every call to the library that returns.
 - Each task of the bid gets its proportion of the fixed price, to within a cent. The price is always
   the sum of one charge for each task.
 - A task is charged in full if a remaining feature needs it, directly or through other tasks.
-  Otherwise it's charged only for what's built, plus the fee.
+  Otherwise it's charged only for what's built, plus one fee, and nothing if it was never ordered.
+- That fee is the percentage or the task's minimum, whichever is more, and never more than the task's
+  unbuilt price. With no minimum, it's the percentage alone. Only a concession on the fee itself makes
+  it less, and that ends when the task is ordered again.
 - A report earns its share of what was left to earn, rounded down. So at standard prices, a task has
   earned no more than its percentage of its price, and no less than that percentage of what it cost
   when work began, but for a cent of rounding for each 1% done.
@@ -222,7 +232,7 @@ tested:
 - Whether a task in the project is labeled needed or reusable.
 - That an abandoned feature needs the wasted task, and that every feature that has gone and lost
   such work is labeled abandoned.
-- Which reason is given for a refusal, and the amounts in its message.
+- Which reason is given for a refusal, and the names and amounts in its message.
 - Reading the file, replaying its history, the options, and printing as text or JSON, which includes
   the row `Due now`.
 
