@@ -1,0 +1,44 @@
+# Reviews
+
+## 2027-01-09, at f64b3e1
+
+**No bug found.** What I tried, on the built command:
+
+- About 15,800 random projects against a separate model that I wrote for this review, after reading the
+  code. They had cycles, free tasks, bids above list price, minimum fees, agreed prices, milestones,
+  refunds, and amounts from a cent to 10^15. Every figure and label in the JSON matched, the printed
+  payments added up, and `conceded` was the difference from the same history with no prices.
+- The 24 given cases, the README's library example, and a cent to each side of the limits on an agreed
+  price, a minimum fee and a refund.
+- Odd input: repeated and misspelled keys, two events in one, nulls, exponents, fractions of a cent, a
+  file that's empty, cut short, doubled, nested or linked, the program's own output, wrong options, and
+  names with control or wide characters. Each was read correctly or refused.
+- Large input: 100,000 features in one swap, a cycle of 100,000 tasks, 5,000 changes, 500,000
+  dependencies, and 20,000 payments on 5,000 milestones. Each took under a second.
+
+### For the owner to decide
+
+These all follow NOTES.md, so I don't count them as bugs, but each could hurt a user. Unless it says
+otherwise, each starts from examples/website.json.
+
+1. **A minimum fee can be cut, even to nothing, with no warning.** This is the open question in NOTES.md.
+   - Give reservations a minimum of 400, add the change `{"add": ["booking"], "price": 8000}`, and run
+     with `--drop booking`. The fee is 0.00. The ticket says that a concession on a task's unbuilt price
+     doesn't reduce the minimum, which would make it 400.00, though this drop would then raise the price.
+   - Give checkout a minimum of 400, report it 90% done, and run with `--drop shop`. Its fee is 160.00,
+     and the price is 6,920.00. The whole minimum would give 7,160.00, which is still below the 8,000.00
+     before, so rule 6 doesn't force this cut.
+   - A minimum of 2,000 on checkout is accepted, but the bid prices that task at 1,600.00, and that's all
+     that `--drop shop` charges for it.
+2. **Unpaid milestones are lost for good if a change leaves nothing owed.** Make the history
+   `[{"payment": 3000}, {"change": {"drop": ["shop", "pages"]}}]`, and run with `--add shop --add pages`.
+   Beta and Launch were never paid, but all 7,000.00 is due at "Balance". NOTES.md says that a milestone
+   that falls to 0 goes, while README.md says just that "the unpaid milestones return".
+3. **New work can fall due at another feature's milestone.** Make the milestones Deposit 3,000, "Pages
+   live" 500 for pages, and "Shop live" 4,500 for shop. After `--drop shop --add booking`, 6,780.00 is
+   due at "Pages live", so booking is paid in full whether or not it's begun by then. A change's own
+   `milestones` avoid this.
+4. **The same work can cost more in one change than in two.** Take features a, b and c, each with one
+   task that lists at 1,000, and a bid of 800 for a, under `swaps` with no fee. Add b, and then drop it.
+   Swapping a for b and c now gives a price of 1,900.00, since b can't use its half of the discount.
+   Swapping a for c, and then adding b, gives 1,800.00.
