@@ -164,26 +164,29 @@ These are proved of every call to the library that returns.
   the sum of one charge for each task.
 - A task is charged in full if a remaining feature needs it, directly or through other tasks.
   Otherwise it's charged only for what's built, plus one fee, and nothing if it was never ordered.
-- That fee is the percentage or the task's minimum, whichever is more, and never more than the task's
-  unbuilt price. With no minimum, it's the percentage alone. Only a concession on the fee itself makes
-  it less, and that ends when the task is ordered again.
-- A report earns its share of what was left to earn, rounded down. So at standard prices, a task has
-  earned no more than its percentage of its price, and no less than that percentage of what it cost
-  when work began, but for a cent of rounding for each 1% done.
-- No call lowers a task's progress or what its built work has earned. A change alters neither, and
-  only reprices a task that stays if it has an agreed price.
+- That fee is the agreed percentage of the task's unbuilt price, or its minimum if that's more. But it's
+  never more than the unbuilt price. So the minimum isn't guaranteed: a discount, progress or a
+  concession can leave less than that unbuilt, or nothing.
+- A concession can also come off the fee itself. The fee then stays reduced until the task is ordered
+  again.
+- A report of progress earns its share of what the task had left to earn, rounded down.
+- At standard prices, a task that's 40% done has earned at most 40% of its price, and at least 40% of
+  what it cost when work began, less up to 40 cents of rounding. The same goes for any percentage.
+- No call lowers a task's progress or what its built work has earned, and a change alters neither.
+- A task that stays in the project keeps its price, unless the change has an agreed price.
 - Each figure in a change's quote is the total for the tasks that it canceled or ordered. Together with
   the concession, they lead from the old price to the new one.
-- Dropping features never raises the price, and adding features only lowers it by a concession.
-- The amount due on stopping is what's built plus the fee on the rest, less what's been paid and not
-  refunded. A reduced fee stays reduced. Stopping costs what dropping every feature is quoted at, never
-  more than finishing, and never less than what's built.
+- A change that only drops features never raises the price. One that only adds features never lowers
+  it, except by a concession.
+- Stopping costs what's built plus each task's fee, which is what dropping every feature is quoted at.
+  That's never more than finishing, or less than what's built. The amount due on stopping is that cost,
+  less what's been paid and not refunded.
 
 **Concessions**
 
 - An agreed price is the revised price, to the cent, and the concession is the quote less that price.
-- It comes off ordered work, then fees, then other work, and each task gives up its proportion to
-  within a cent.
+- It comes off the work that the change orders, then fees, then other unbuilt work. Within each, a task
+  gives up its proportion, to within a cent.
 - No task is charged more than its standard price. `conceded` is the total of the differences, so it's
   never negative. It starts at 0, and only a change with a price can raise it, by no more than its
   concession.
@@ -194,24 +197,24 @@ These are proved of every call to the library that returns.
 
 These go by standard prices.
 
-- A task that's new to the project costs no more than its list price.
-- Under `bid_only` a change gives no discount, and under `swaps` no more than the work that it
-  cancels had. Under `all_work` it gives no more than the bid's rate, or what `swaps` would give if
-  that's more.
-- A change gives all of the discount that's allowed. It can only give less if it brings back canceled
-  work, and all of that work is back at its old price.
+- A task that a change orders for the first time costs no more than its list price.
+- `bid_only` allows a change no discount. `swaps` allows the discount on the unbuilt work that the
+  change cancels, and less in proportion if the new work lists for less. `all_work` allows the bid's
+  rate, or what `swaps` would allow if that's more.
+- A change never gives more discount than is allowed. It gives less only if it brings back canceled
+  work, and all of that work is already down to its old price.
 
 **Payments**
 
 - Payments received plus remaining milestones, less any refund, equal the revised price. There's
   never both a refund and a milestone due.
-- In the project's schedule, a payment settles the earliest milestones first. After a change with its
-  own milestones, the schedule has just those, in order, less any of 0. After any other change, each
-  milestone that remains has its proportion of what's owed, to within a cent.
-- A milestone there keeps its name and its feature, and none is ever due for a feature that has gone.
-- While there's a feature, the statement shows the schedule's milestones. While there's none, it
-  shows just `Closing`, for all that's owed, or no milestone if nothing is. That's the same amount as
-  is due on stopping.
+- A payment settles the earliest milestones first.
+- After a change with its own milestones, the project has just those, in order, less any of 0.
+- After any other change, each milestone that remains has its proportion of what's owed, to within a
+  cent. One that falls to 0 is gone for good. If none remains, what's owed is due at `Balance`.
+- A milestone keeps its name and its feature, and none is ever due for a feature that has gone.
+- While a feature remains, the statement shows those milestones. Otherwise it shows just `Closing`, for
+  the amount due on stopping, or no milestone if nothing is owed.
 
 **The statement**
 
