@@ -17,6 +17,13 @@ fn example_with(events: Str) -> Text {
   start + `"history": [` + events + "]}"
 }
 
+// A project's file, with these milestones in place of its agreement's.
+fn with_milestones(source: Str, milestones: [Str]) -> Text {
+  (start, _) = source.cut_text(`"milestones"`)
+  (_, some(rest)) = source.cut_text(`"terms"`) else panic("the file has no terms")
+  start + `"milestones": [` + milestones.join(", ") + `], "terms"` + rest
+}
+
 // Gives one task of a project's file a minimum fee.
 fn with_minimum(source: Str, task: Str, fee: Money) -> Text {
   source.replace("\"name\": \"{task}\"", "\"name\": \"{task}\", \"minimum_fee\": {fee}")
@@ -862,5 +869,84 @@ test "a minimum can't make a drop raise the price, or stopping cost more than fi
         Price after              8,000.00
 
       """)
+  })
+}
+
+const feature_milestones: [Str] = [
+  `{"name": "Deposit", "amount": 3000}`,
+  `{"name": "Pages live", "amount": 500, "feature": "pages"}`,
+  `{"name": "Shop live", "amount": 4500, "feature": "shop"}`,
+]
+
+test "new work is due at the balance, and not at another feature's milestone" with scenarios {
+  with_tool(() => {
+    input = with_milestones(example, feature_milestones)
+    expect run_command("--drop shop --add booking", input: input) == CommandResult {
+      stdout: """
+        Swap shop for booking
+          Price before              8,000.00
+          Credit for unbuilt work  -2,800.00
+          Cancellation fee            280.00
+          New work                  5,000.00
+          Discount carried over      -700.00
+          Price after               9,780.00
+
+        Features
+          pages    included
+          shop     abandoned
+          booking  included
+
+        Tasks                     Done     Built    Charge
+          design        needed    100%  1,600.00  1,600.00
+          content       needed      0%      0.00  1,200.00
+          payments      reusable  100%  1,200.00  1,200.00
+          catalog       wasted     50%  1,200.00  1,320.00
+          checkout      canceled    0%      0.00    160.00
+          calendar      needed      0%      0.00  3,010.00
+          reservations  needed      0%      0.00  1,290.00
+
+        Payments
+          Received           3,000.00
+          Due at Pages live    500.00
+          Due at Balance     6,280.00
+          Revised price      9,780.00
+
+        If the client stops now, they owe 1,830.00.
+
+        """,
+    }
+  })
+}
+
+test "a feature's milestone that a concession lowered doesn't rise with new work" with scenarios {
+  with_tool(() => {
+    input = with_milestones(example_and(`{"change": {"price": 7000}}`), [
+      `{"name": "Deposit", "amount": 3000}`,
+      `{"name": "Beta", "amount": 1000}`,
+      `{"name": "Pages live", "amount": 1000, "feature": "pages"}`,
+      `{"name": "Launch", "amount": 3000}`,
+    ])
+    expected = [
+      `{"changes":[{"change":{"drop":[],"add":[],"price":7000.00},`,
+      `"repricing":{"old_price":8000.00,"credit":0.00,"cancellation_fee":0.00,"new_work":0.00,`,
+      `"discount":0.00,"fee_waived":0.00,"concession":1000.00},"new_price":7000.00},`,
+      `{"change":{"drop":[],"add":["booking"]},"repricing":{"old_price":7000.00,"credit":0.00,`,
+      `"cancellation_fee":0.00,"new_work":5000.00,"discount":0.00,"fee_waived":0.00,`,
+      `"concession":0.00},"new_price":12000.00}],"statement":{"features":[{"name":"pages",`,
+      `"status":"included"},{"name":"shop","status":"included"},{"name":"booking",`,
+      `"status":"included"}],"tasks":[{"name":"design","status":"needed","percent_done":100,`,
+      `"built":1600.00,"charge":1600.00},{"name":"content","status":"needed","percent_done":0,`,
+      `"built":0.00,"charge":900.00},{"name":"payments","status":"needed","percent_done":100,`,
+      `"built":1200.00,"charge":1200.00},{"name":"catalog","status":"needed","percent_done":50,`,
+      `"built":1200.00,"charge":2100.00},{"name":"checkout","status":"needed","percent_done":0,`,
+      `"built":0.00,"charge":1200.00},{"name":"calendar","status":"needed","percent_done":0,`,
+      `"built":0.00,"charge":3500.00},{"name":"reservations","status":"needed",`,
+      `"percent_done":0,"built":0.00,"charge":1500.00}],"revised_price":12000.00,`,
+      `"paid":3000.00,"refunded":0.00,"refund_due":0.00,"milestones":[{"name":"Beta",`,
+      `"amount":2050.00},{"name":"Pages live","amount":800.00,"feature":"pages"},`,
+      `{"name":"Launch","amount":6150.00}],"due_on_stopping":1800.00,"conceded":1000.00}}`,
+    ].join("")
+    expect run_command("--add booking --json", input: input)
+      == CommandResult { stdout: "{expected}\n" }
   })
 }
