@@ -7,7 +7,10 @@ import ./ledger {
 import ./line { is_fair_report }
 import ./money { Amount, Money, Percent, max_amount }
 import ./plan { Plan }
-import ./schedule { Due, Milestone, Schedule, is_paid_in_order, is_spread_over, not_for, total }
+import ./schedule {
+  Due, Milestone, Schedule, is_paid_in_order, is_spread_over, not_for, raises_no_feature_milestone,
+  total,
+}
 
 // The original bid. Its price may be below its tasks' list prices, or above them.
 pub data Agreement {
@@ -77,6 +80,11 @@ pub type Project {
   // No payment is ever due for a feature that has gone.
   claim every milestone in @schedule.milestones {
     if milestone.feature is some(name) { includes(@plan, @has_feature, name) }
+  }
+
+  // Only a change's own milestones can raise what's due at a milestone that names a feature.
+  claim every pub method except [rescope] {
+    raises_no_feature_milestone(old @schedule.milestones, @schedule.milestones)
   }
 
   // The ledger prices the plan's tasks, and no call changes the plan, the terms or the bid's rate.
@@ -437,6 +445,10 @@ pub fn Project.rescope(edit self, change: Change) -> Repricing {
     } else {
       is_spread_over(not_for(Set.of(change.drop), old @schedule.milestones), @schedule.milestones)
     }
+  }
+
+  claim if change.milestones is none {
+    raises_no_feature_milestone(old @schedule.milestones, @schedule.milestones)
   }
 
   claim if change.add.is_empty() { @price() <= (old self).price() }

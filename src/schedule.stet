@@ -69,6 +69,17 @@ spec fn is_share_of(before: [Milestone], owed: Money, milestone: Milestone) -> B
   }
 }
 
+// Whether each milestone that names a feature was there before, for at least as much.
+pub spec fn raises_no_feature_milestone(before: [Milestone], after: [Milestone]) -> Bool {
+  every milestone in after {
+    if milestone.feature is not none {
+      any was in before {
+        is_same_milestone(milestone, was) and milestone.amount <= was.amount
+      }
+    }
+  }
+}
+
 // The milestones that aren't for any of these features.
 pub spec fn not_for(features: Set<Text>, milestones: [Milestone]) -> [Milestone] {
   milestones.filter(milestone => if milestone.feature is some(name) {
@@ -160,6 +171,7 @@ pub fn Schedule.refund(edit self, amount: Amount) {
 pub fn Schedule.reprice(edit self, price: Due, dropped_features: Set<Text>) {
   claim @price == price and @paid == old @paid and @refunded == old @refunded
   claim is_spread_over(not_for(dropped_features, old @milestones), @milestones)
+  claim raises_no_feature_milestone(old @milestones, @milestones)
 
   owed = max(@balance_at(price), 0)
   remaining = @milestones.filter(milestone => {
