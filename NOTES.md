@@ -30,6 +30,7 @@
     often it's been canceled.
 14. The amount due on stopping is what dropping every feature is quoted at, less what's been paid and
     not refunded.
+15. Only a change's own milestones can raise what's due at a milestone that names a feature.
 
 ## Other rules
 
@@ -68,6 +69,10 @@ The owner has settled these:
   still charged is waived, and its built part keeps its charge.
 - A change may have milestones, which replace all unpaid ones. It's refused if they name a feature that
   isn't in the project after it, if no feature remains, or if they don't add up to what's then owed.
+- After any other change, what's owed is spread over the remaining milestones in proportion, if it's no
+  more than they add up to. Otherwise each one that names a feature keeps its present amount, even if an
+  earlier change lowered it. The rest is spread over those that name none, or is due at a last
+  milestone, "Balance", if there are none.
 
 These fill in the details:
 
@@ -88,8 +93,7 @@ These fill in the details:
   that it builds on are done.
 - Tasks may need each other, and then come and go together.
 - A milestone that names a feature goes when that feature does, and the agreement's can only name
-  one from the bid. A milestone that falls to 0 goes too. If money is owed and none remains, it's due
-  at "Balance", unless no feature remains either.
+  one from the bid. A milestone that falls to 0 goes too.
 - An empty list of milestones on a change counts as given, so it's accepted only if a feature remains
   and nothing is owed. A milestone of 0 still has to name a feature of the project, if it names one.
 - A negative price on a change is malformed. Its only upper limit is the quote.

@@ -77,8 +77,10 @@ for a wrong option or a file that can't be read, and 3 if the output couldn't be
   - `all_work`: the bid's rate.
 - If a canceled task is needed again, its fee is waived and its built part isn't charged again. The
   rest is priced as new work, but never below what it cost before.
-- Payments settle the earliest milestones first. After a change, what's owed is spread over the
-  remaining milestones in proportion. What was paid above the price is due as a refund.
+- Payments settle the earliest milestones first. What was paid above the price is due as a refund.
+- After a change, what's owed is spread over the remaining milestones in proportion. But if it's more
+  than they add up to, each one that names a feature keeps its present amount, and the rest is spread
+  over those that name none. If there are none, it's due at a last milestone, `Balance`.
 - While no feature remains, all that's owed is due now, and the statement shows it as one milestone
   named `Closing`. If the client adds a feature later, the unpaid milestones return.
 
@@ -210,8 +212,11 @@ These go by standard prices.
   never both a refund and a milestone due.
 - A payment settles the earliest milestones first.
 - After a change with its own milestones, the project has just those, in order, less any of 0.
-- After any other change, each milestone that remains has its proportion of what's owed, to within a
-  cent. One that falls to 0 is gone for good. If none remains, what's owed is due at `Balance`.
+- After any other change, if what's owed is no more than the remaining milestones add up to, each has
+  its proportion of it, to within a cent. One that falls to 0 is gone for good.
+- If more is owed, they all stay, in order. Those that name a feature keep their amounts, and each of
+  the others has its proportion of the rest, to within a cent. With no others, it's due at `Balance`.
+- Only a change's own milestones can raise what's due at a milestone that names a feature.
 - A milestone keeps its name and its feature, and none is ever due for a feature that has gone.
 - While a feature remains, the statement shows those milestones. Otherwise it shows just `Closing`, for
   the amount due on stopping, or no milestone if nothing is owed.
@@ -228,8 +233,8 @@ tested:
 
 - Which share gets a spare cent, how a change's discount is divided among the tasks that it orders,
   and how much less is given when canceled work can't take its share.
-- That a change without its own milestones keeps the old ones in order, and doesn't leave one out or
-  repeat it.
+- That when what's owed is spread over all of the remaining milestones, they stay in order, and none is
+  left out or repeated.
 - That over a whole history, `conceded` is the difference from the same history with no prices. The
   proofs take one call at a time.
 - Whether a task in the project is labeled needed or reusable.

@@ -82,7 +82,7 @@ test "--json lists every change, and the feature that a milestone is for" with s
         + `"fee_waived":280.00,"concession":0.00},"new_price":8700.00}]`
     )
     expect output.contains(
-      `[{"name":"Beta","amount":2280.00,"feature":"pages"},{"name":"Launch","amount":3420.00}]`
+      `[{"name":"Beta","amount":992.00,"feature":"pages"},{"name":"Launch","amount":4708.00}]`
     )
   })
 }

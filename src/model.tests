@@ -239,13 +239,18 @@ fn Model.reschedule(edit self) {
     }
   }
 
-  if @milestones.is_empty() {
+  owed = max(@price() - @held(), 0)
+  owes_more = owed > @milestones.sum(milestone => milestone.cents)
+  if owes_more and @milestones.all(milestone => milestone.feature is not none) {
     @milestones.push(ModelMilestone { name: "Balance", cents: 1 })
   }
 
-  owed = max(@price() - @held(), 0)
-  for i, share in shares(owed, @milestones.map(milestone => milestone.cents)) {
-    @milestones[i].cents = share
+  all = List.filled_by(@milestones.size, i => i)
+  kept = all.filter(i => owes_more and @milestones[i].feature is not none)
+  others = all.filter(i => not kept.has(i))
+  rest = owed - kept.sum(i => @milestones[i].cents)
+  for n, share in shares(rest, others.map(i => @milestones[i].cents)) {
+    @milestones[others[n]].cents = share
   }
 
   @milestones.retain(milestone => milestone.cents > 0)

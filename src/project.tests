@@ -93,8 +93,8 @@ test "a feature's milestone goes with it, even after a payment and another chang
   project.record_payment(3500)
   _ = project.rescope(Change { add: ["booking"] })
   expect project.schedule.milestones == [
-    Milestone { name: "Beta", amount: 3166.67, feature: "shop" },
-    Milestone { name: "Launch", amount: 6333.33 },
+    Milestone { name: "Beta", amount: 1500, feature: "shop" },
+    Milestone { name: "Launch", amount: 8000 },
   ]
 
   _ = project.rescope(Change { drop: ["shop"] })
@@ -162,8 +162,10 @@ test "a change's milestones replace the unpaid ones, and are then like any other
 
   project.record_payment(1000)
   _ = project.rescope(Change { drop: ["booking"] })
-  expect project.schedule.milestones
-    == [Milestone { name: "Shop live", amount: 4500, feature: "shop" }]
+  expect project.schedule.milestones == [
+    Milestone { name: "Shop live", amount: 4000, feature: "shop" },
+    Milestone { name: "Balance", amount: 500 },
+  ]
 }
 
 fn refusal(edit project: Project, change: Change) -> Text? {

@@ -50,14 +50,29 @@ pub spec fn is_paid_in_order(before: [Milestone], after: [Milestone]) -> Bool {
   }
 }
 
-// Whether each new milestone is an old one, with its proportion of what's owed to within a cent. If
-// nothing was due before, it's the balance.
+// If no more is owed than before, whether each milestone is an old one, with its proportion to
+// within a cent. Otherwise, whether all that's extra is due at milestones that name no feature.
 pub spec fn is_spread_over(before: [Milestone], after: [Milestone]) -> Bool {
-  every milestone in after {
-    if total(before) == 0 {
-      after.size == 1 and milestone.name == "Balance" and milestone.feature is none
+  if total(after) <= total(before) {
+    every milestone in after { is_share_of(before, total(after), milestone) }
+  } else {
+    is_rest_spread_over(before, after)
+  }
+}
+
+// Whether the milestones that name a feature keep their amounts, and each of the others has its
+// proportion of the rest to within a cent. If there are no others, the rest is a last "Balance".
+spec fn is_rest_spread_over(before: [Milestone], after: [Milestone]) -> Bool {
+  others = before.sum(was => if was.feature is none { Money(was.amount) } else { 0 })
+  rest = total(after) - (total(before) - others)
+  after.size == before.size + (if others == 0 { 1 } else { 0 }) and every i, milestone in after {
+    if i == before.size {
+      milestone.name == "Balance" and milestone.feature is none
+    } else if milestone.feature is none {
+      is_same_milestone(milestone, before[i])
+        and is_fair_share(milestone.amount, rest, before[i].amount, others)
     } else {
-      is_share_of(before, total(after), milestone)
+      milestone == before[i]
     }
   }
 }
@@ -166,8 +181,8 @@ pub fn Schedule.refund(edit self, amount: Amount) {
   @refunded += amount
 }
 
-// Spreads what's owed at the new price over the milestones that remain, keeping their proportions.
-// If none remains, it's due in a new one.
+// Spreads what's owed at the new price over the milestones that remain. One that names a feature
+// may fall, but never rises.
 pub fn Schedule.reprice(edit self, price: Due, dropped_features: Set<Text>) {
   claim @price == price and @paid == old @paid and @refunded == old @refunded
   claim is_spread_over(not_for(dropped_features, old @milestones), @milestones)
@@ -178,7 +193,8 @@ pub fn Schedule.reprice(edit self, price: Due, dropped_features: Set<Text>) {
     not (milestone.feature is some(name) and dropped_features.has(name))
   })
 
-  @milestones = spread(owed, remaining)
+  extra = owed - remaining.sum(milestone => Money(milestone.amount))
+  @milestones = if extra > 0 { raised_by(extra, remaining) } else { lowered_to(owed, remaining) }
   @price = price
 }
 
@@ -200,20 +216,42 @@ pub fn Schedule.replace(edit self, price: Due, milestones: [Milestone]) {
   @price = price
 }
 
-fn spread(owed: Due, milestones: [Milestone]) -> List<Milestone> {
+// Lowers the milestones in proportion, until they add up to what's owed.
+fn lowered_to(owed: Due, milestones: [Milestone]) -> List<Milestone> {
+  proved require owed <= total(milestones)
   claim total(result) == owed
   claim is_spread_over(milestones, result) and result.all(milestone => milestone.amount > 0)
+  claim raises_no_feature_milestone(milestones, result)
 
-  if owed == 0 { return [] }
   weights = milestones.map(milestone => Money(milestone.amount))
-  if weights.sum() == 0 { return [Milestone { name: "Balance", amount: owed }] }
-
-  var resized = List<Milestone>()
+  var lowered = List<Milestone>()
   for i, share in split(owed, weights) {
-    invariant every milestone in resized { is_share_of(milestones, owed, milestone) }
+    invariant every milestone in lowered { is_share_of(milestones, owed, milestone) }
 
-    if share > 0 { resized.push(Milestone { ..milestones[i], amount: share }) }
+    if share > 0 { lowered.push(Milestone { ..milestones[i], amount: share }) }
   }
 
-  resized
+  lowered
+}
+
+// Shares an extra amount among the milestones that name no feature, in proportion. If there are
+// none, it's due in a new one.
+fn raised_by(extra: Due, milestones: [Milestone]) -> List<Milestone> {
+  proved require extra > 0, milestones.all(milestone => milestone.amount > 0)
+  claim total(result) == total(milestones) + extra
+  claim is_spread_over(milestones, result) and result.all(milestone => milestone.amount > 0)
+  claim raises_no_feature_milestone(milestones, result)
+
+  weights = milestones.map(milestone => {
+    if milestone.feature is none { Money(milestone.amount) } else { 0 }
+  })
+
+  var raised = copy milestones
+  if weights.sum() == 0 {
+    raised.push(Milestone { name: "Balance", amount: extra })
+  } else {
+    for i, share in split(extra, weights) { raised[i].amount += share }
+  }
+
+  raised
 }

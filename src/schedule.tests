@@ -21,11 +21,33 @@ test "a payment settles the earliest milestones first" {
   expect schedule.summary() == "Shop 150.00, Launch 400.00"
 }
 
-test "a new price is spread over what's unpaid, in proportion" {
+test "a lower price is spread over what's unpaid, and a higher one spares a feature's milestone" {
+  (price, summary) = each(
+    (Money(500), "Shop 33.33, Launch 66.67"),
+    (999.99, "Shop 200.00, Launch 399.99"),
+    (1000, "Shop 200.00, Launch 400.00"),
+    (1000.01, "Shop 200.00, Launch 400.01"),
+    (1400, "Shop 200.00, Launch 800.00"),
+  )
   var schedule = three_milestones()
   schedule.pay(400)
-  schedule.reprice(1400, Set())
-  expect schedule.summary() == "Shop 333.33, Launch 666.67"
+  schedule.reprice(price, Set())
+  expect schedule.summary() == summary
+}
+
+test "a spare cent goes to the earlier of two milestones, and not to a feature's between them" {
+  var schedule = three_milestones()
+  schedule.reprice(1000.03, Set())
+  expect schedule.summary() == "Deposit 400.02, Shop 200.00, Launch 400.01"
+}
+
+test "a balance follows the features' milestones, and takes any later rise" {
+  var schedule = Schedule(200, [Milestone { name: "Shop", amount: 200, feature: "shop" }])
+  schedule.reprice(300, Set())
+  expect schedule.summary() == "Shop 200.00, Balance 100.00"
+
+  schedule.reprice(450, Set())
+  expect schedule.summary() == "Shop 200.00, Balance 250.00"
 }
 
 test "a dropped feature's milestone goes with it" {
