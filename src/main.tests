@@ -950,3 +950,192 @@ test "a feature's milestone that a concession lowered doesn't rise with new work
       == CommandResult { stdout: "{expected}\n" }
   })
 }
+
+test "the unpaid milestones return after a change that left nothing owed" with scenarios {
+  with_tool(() => {
+    input = example_with(`{"payment": 3000}, {"change": {"drop": ["shop", "pages"]}}`)
+    expect run_command("--add shop --add pages", input: input) == CommandResult {
+      stdout: """
+        Drop shop, pages
+          Price before              8,000.00
+          Credit for unbuilt work  -8,000.00
+          Cancellation fee            800.00
+          Price after                 800.00
+
+        Add shop, pages
+          Price before           800.00
+          New work            10,000.00
+          Earlier fee waived    -800.00
+          Price after         10,000.00
+
+        Features
+          pages  included
+          shop   included
+
+        Tasks               Done  Built    Charge
+          design    needed    0%   0.00  2,000.00
+          content   needed    0%   0.00  1,500.00
+          payments  needed    0%   0.00  1,500.00
+          catalog   needed    0%   0.00  3,000.00
+          checkout  needed    0%   0.00  2,000.00
+
+        Payments
+          Received        3,000.00
+          Due at Beta     2,800.00
+          Due at Launch   4,200.00
+          Revised price  10,000.00
+
+        If the client stops now, they get back 2,000.00.
+
+        """,
+    }
+  })
+}
+
+test "milestones stay set aside through a refund and a concession, unless their feature has gone"
+    with scenarios {
+  with_tool(() => {
+    history = example_with(
+      `{"payment": 4000}, {"change": {"drop": ["shop"]}}, {"refund": 680}, `
+        + `{"change": {"price": 3000}}`
+    )
+    input = with_milestones(history, [
+      `{"name": "Deposit", "amount": 4000}`,
+      `{"name": "Beta", "amount": 1000}`,
+      `{"name": "Shop live", "amount": 1000, "feature": "shop"}`,
+      `{"name": "Pages live", "amount": 500, "feature": "pages"}`,
+      `{"name": "Launch", "amount": 1500}`,
+    ])
+    expect run_command("--add shop", input: input) == CommandResult {
+      stdout: """
+        Drop shop
+          Price before              8,000.00
+          Credit for unbuilt work  -5,200.00
+          Cancellation fee            520.00
+          Price after               3,320.00
+
+        Renegotiate
+          Price before       3,320.00
+          Agreed concession   -320.00
+          Price after        3,000.00
+
+        Add shop
+          Price before        3,000.00
+          New work            6,500.00
+          Earlier fee waived   -200.00
+          Price after         9,300.00
+
+        Features
+          pages  included
+          shop   included
+
+        Tasks               Done  Built    Charge
+          design    needed    0%   0.00  1,600.00
+          content   needed    0%   0.00  1,200.00
+          payments  needed    0%   0.00  1,500.00
+          catalog   needed    0%   0.00  3,000.00
+          checkout  needed    0%   0.00  2,000.00
+
+        Payments
+          Received           4,000.00
+          Due at Beta        2,192.00
+          Due at Pages live    500.00
+          Due at Launch      3,288.00
+          Refunded            -680.00
+          Revised price      9,300.00
+
+        If the client stops now, they get back 2,390.00.
+
+        """,
+    }
+  })
+}
+
+test "a milestone that was paid off doesn't return with the others" with scenarios {
+  with_tool(() => {
+    input = example_with(`{"payment": 5000}, {"change": {"drop": ["shop", "pages"]}}`)
+    expect run_command("--add shop --add pages", input: input) == CommandResult {
+      stdout: """
+        Drop shop, pages
+          Price before              8,000.00
+          Credit for unbuilt work  -8,000.00
+          Cancellation fee            800.00
+          Price after                 800.00
+
+        Add shop, pages
+          Price before           800.00
+          New work            10,000.00
+          Earlier fee waived    -800.00
+          Price after         10,000.00
+
+        Features
+          pages  included
+          shop   included
+
+        Tasks               Done  Built    Charge
+          design    needed    0%   0.00  2,000.00
+          content   needed    0%   0.00  1,500.00
+          payments  needed    0%   0.00  1,500.00
+          catalog   needed    0%   0.00  3,000.00
+          checkout  needed    0%   0.00  2,000.00
+
+        Payments
+          Received        5,000.00
+          Due at Launch   5,000.00
+          Revised price  10,000.00
+
+        If the client stops now, they get back 4,000.00.
+
+        """,
+    }
+  })
+}
+
+test "an empty list of milestones replaces those that were set aside" with scenarios {
+  with_tool(() => {
+    input = example_with(
+      `{"payment": 4000}, {"change": {"drop": ["shop"]}}, {"change": {"milestones": []}}`
+    )
+    expect run_command("--add booking", input: input) == CommandResult {
+      stdout: """
+        Drop shop
+          Price before              8,000.00
+          Credit for unbuilt work  -5,200.00
+          Cancellation fee            520.00
+          Price after               3,320.00
+
+        Renegotiate
+          Price before  3,320.00
+          Price after   3,320.00
+
+        Add booking
+          Price before        3,320.00
+          New work            6,500.00
+          Earlier fee waived   -120.00
+          Price after         9,700.00
+
+        Features
+          pages    included
+          shop     dropped
+          booking  included
+
+        Tasks                     Done  Built    Charge
+          design        needed      0%   0.00  1,600.00
+          content       needed      0%   0.00  1,200.00
+          payments      needed      0%   0.00  1,500.00
+          catalog       canceled    0%   0.00    240.00
+          checkout      canceled    0%   0.00    160.00
+          calendar      needed      0%   0.00  3,500.00
+          reservations  needed      0%   0.00  1,500.00
+
+        Payments
+          Received        4,000.00
+          Due at Balance  5,700.00
+          Revised price   9,700.00
+
+        If the client stops now, they get back 2,670.00.
+
+        """,
+    }
+  })
+}
