@@ -79,6 +79,7 @@ data Model {
   dropped: Set<Int> = Set(),
   tasks: List<ModelTask>,
   milestones: List<ModelMilestone>,
+  set_aside: List<ModelMilestone> = [],  // These aren't shown, and no payment settles them.
   paid: Int = 0,
   refunded: Int = 0,
 }
@@ -233,6 +234,7 @@ fn Model.pay(edit self, cents: Int) {
 }
 
 fn Model.reschedule(edit self) {
+  @milestones.append(replace(edit @set_aside, []))
   for feature, is_included in @has_feature {
     if not is_included {
       @milestones.retain(milestone => milestone.feature != "f{feature}")
@@ -240,6 +242,11 @@ fn Model.reschedule(edit self) {
   }
 
   owed = max(@price() - @held(), 0)
+  if owed == 0 {
+    @set_aside = replace(edit @milestones, [])
+    return
+  }
+
   owes_more = owed > @milestones.sum(milestone => milestone.cents)
   if owes_more and @milestones.all(milestone => milestone.feature is not none) {
     @milestones.push(ModelMilestone { name: "Balance", cents: 1 })
@@ -451,6 +458,7 @@ fn make_change(edit project: Project, edit model: Model, edit unpriced: Model, r
     }
 
     changed.milestones = milestones.filter(due => due.cents > 0)
+    changed.set_aside = []
   } else {
     changed.reschedule()
   }

@@ -1,3 +1,5 @@
+import ./money { Percent, fraction_of }
+
 fn three_milestones() -> Schedule {
   Schedule(1000, [
     Milestone { name: "Deposit", amount: 400 },
@@ -82,4 +84,33 @@ test "the payments have to fit in an amount" {
   schedule.pay(max_amount)
   expect schedule.pay(0.01) fails ScheduleError.too_much_paid
   expect schedule.refund_due() == max_amount - 1000
+}
+
+// What may happen while nothing is owed. A change's price and a refund are given as shares of the
+// most that they can be.
+type Interlude = change(Percent) | pay(u16) | refund(Percent)
+
+fn Schedule.go_through(edit self, interlude: Interlude) {
+  match interlude {
+    :change(percent) => @reprice(fraction_of(@paid - @refunded, percent, 100), Set())
+    :pay(amount) => @pay(Money(amount))
+    :refund(percent) => @refund(fraction_of(@refund_due(), percent, 100))
+  }
+}
+
+test "a time with nothing owed makes no difference to the milestones that follow it" (
+  paid_cents: u16,
+  interludes: List<Interlude>,
+  owed_cents: u32,
+) {
+  var direct = three_milestones()
+  direct.pay(Money.units(paid_cents))
+  var paused = copy direct
+  paused.go_through(:change(100))
+  for interlude in interludes { paused.go_through(interlude) }
+  expect paused.milestones.is_empty()
+
+  direct.reprice(direct.paid + Money.units(owed_cents), Set())
+  paused.reprice(paused.paid - paused.refunded + Money.units(owed_cents), Set())
+  expect paused.milestones == direct.milestones
 }
