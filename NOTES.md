@@ -31,6 +31,8 @@
 14. The amount due on stopping is what dropping every feature is quoted at, less what's been paid and
     not refunded.
 15. Only a change's own milestones can raise what's due at a milestone that names a feature.
+16. A change that leaves nothing owed loses no unpaid milestone, unless it drops that milestone's
+    feature or gives its own milestones.
 
 ## Other rules
 
@@ -73,6 +75,12 @@ The owner has settled these:
   more than they add up to. Otherwise each one that names a feature keeps its present amount, even if an
   earlier change lowered it. The rest is spread over those that name none, or is due at a last
   milestone, "Balance", if there are none.
+- When a change leaves nothing owed, the unpaid milestones are set aside at their amounts before it,
+  whether or not a feature remains, and aren't shown. Payments, refunds and further changes that leave
+  nothing owed don't alter those amounts. The next change that leaves money owed treats them as the
+  remaining milestones. A change's own milestones, even an empty list, replace them all.
+- A milestone that's paid off never returns. Nor does one that's rounded to 0 while money is owed, or
+  one whose feature has gone, even if it was set aside.
 
 These fill in the details:
 
@@ -93,7 +101,7 @@ These fill in the details:
   that it builds on are done.
 - Tasks may need each other, and then come and go together.
 - A milestone that names a feature goes when that feature does, and the agreement's can only name
-  one from the bid. A milestone that falls to 0 goes too.
+  one from the bid.
 - An empty list of milestones on a change counts as given, so it's accepted only if a feature remains
   and nothing is owed. A milestone of 0 still has to name a feature of the project, if it names one.
 - A negative price on a change is malformed. Its only upper limit is the quote.

@@ -83,6 +83,10 @@ for a wrong option or a file that can't be read, and 3 if the output couldn't be
   over those that name none. If there are none, it's due at a last milestone, `Balance`.
 - While no feature remains, all that's owed is due now, and the statement shows it as one milestone
   named `Closing`. If the client adds a feature later, the unpaid milestones return.
+- If a change leaves nothing owed, the unpaid milestones are set aside at their amounts before it, and
+  aren't shown. The next change that leaves money owed treats them as the remaining milestones.
+- A milestone never returns once it's paid off, or rounded to 0 while money is owed, or its feature has
+  gone.
 
 ### A change with an agreed price or its own milestones
 
@@ -99,8 +103,9 @@ for a wrong option or a file that can't be read, and 3 if the output couldn't be
   ever been agreed. So a concession never carries over, and a canceled task that's ordered again loses
   the concession on its unbuilt part.
 - The statement's `conceded` is what the project would cost at standard prices, less the revised price.
-- A change's `milestones` replace all unpaid ones. A feature has to remain, they can only name features
-  that do, and they have to add up to what's then owed, which is 0 if a refund is due.
+- A change's `milestones` replace all unpaid ones, including any that are set aside. A feature has to
+  remain, they can only name features that do, and they have to add up to what's then owed, which is 0
+  if a refund is due.
 
 ## The library
 
@@ -144,7 +149,8 @@ fn main() {
 That prints `5000.00, or 600.00 to stop`.
 
 Bill from the statement's `milestones`. Once `statement.has_ended()`, the project's own `schedule`
-still holds the milestones that would return with a new feature, and not the closing payment.
+still holds the milestones that would return with a new feature, and not the closing payment. While
+nothing is owed, they're in `schedule.set_aside`.
 
 ## What's proved, and what's tested
 
@@ -211,13 +217,18 @@ These go by standard prices.
 - Payments received plus remaining milestones, less any refund, equal the revised price. There's
   never both a refund and a milestone due.
 - A payment settles the earliest milestones first.
-- After a change with its own milestones, the project has just those, in order, less any of 0.
-- After any other change, if what's owed is no more than the remaining milestones add up to, each has
-  its proportion of it, to within a cent. One that falls to 0 is gone for good.
+- After a change with its own milestones, the project has just those, in order, less any of 0, and
+  none is set aside.
+- Any other change that leaves nothing owed sets aside every unpaid milestone, in order and at its
+  amount, unless it drops that milestone's feature. No payment, refund or report alters them, and the
+  next change takes them as the remaining milestones.
+- If a change leaves money owed, but no more than the remaining milestones add up to, each has its
+  proportion of it, to within a cent. One that's rounded to 0 is gone for good.
 - If more is owed, they all stay, in order. Those that name a feature keep their amounts, and each of
   the others has its proportion of the rest, to within a cent. With no others, it's due at `Balance`.
 - Only a change's own milestones can raise what's due at a milestone that names a feature.
-- A milestone keeps its name and its feature, and none is ever due for a feature that has gone.
+- A milestone keeps its name and its feature, and none is ever due or set aside for a feature that has
+  gone.
 - While a feature remains, the statement shows those milestones. Otherwise it shows just `Closing`, for
   the amount due on stopping, or no milestone if nothing is owed.
 

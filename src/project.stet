@@ -77,15 +77,18 @@ pub type Project {
   claim @schedule.price == @ledger.total()
   claim @stages.size > 0 and @stages[@stages.size - 1].has_feature == @has_feature
 
-  // No payment is ever due for a feature that has gone.
-  claim every milestone in @schedule.milestones {
+  // No payment is ever due, or set aside, for a feature that has gone.
+  claim every milestone in @schedule.unpaid() {
     if milestone.feature is some(name) { includes(@plan, @has_feature, name) }
   }
 
   // Only a change's own milestones can raise what's due at a milestone that names a feature.
   claim every pub method except [rescope] {
-    raises_no_feature_milestone(old @schedule.milestones, @schedule.milestones)
+    raises_no_feature_milestone((old @schedule).unpaid(), @schedule.unpaid())
   }
+
+  // Only a change can alter the milestones that are set aside.
+  claim every pub method except [rescope] { @schedule.set_aside == old @schedule.set_aside }
 
   // The ledger prices the plan's tasks, and no call changes the plan, the terms or the bid's rate.
   claim every task, line in @ledger.lines { line.list_price == @plan.tasks[task].list_price }
@@ -208,6 +211,7 @@ pub fn Project.new(take plan: Plan, agreement: Agreement) -> Project {
   }
 
   claim if succeeds { result.schedule.paid == 0 and result.schedule.refunded == 0 }
+  claim if succeeds { result.schedule.set_aside.is_empty() }
   claim if succeeds {
     result.schedule.milestones == agreement.milestones.filter(milestone => milestone.amount > 0)
   }
@@ -399,6 +403,7 @@ fn Project.check_agreed(self, change: Change, has_feature: [Bool], scope: [Bool]
 pub fn Project.rescope(edit self, change: Change) -> Repricing {
   spec features = (old self).features_after(change)
   spec quote = (old @ledger).quote((old @plan).tasks_needed(features))
+  spec remaining = not_for(Set.of(change.drop), (old @schedule).unpaid())
 
   claim if fails { identical(self, old self) }
 
@@ -442,13 +447,22 @@ pub fn Project.rescope(edit self, change: Change) -> Repricing {
   claim if succeeds {
     if change.milestones is some(milestones) {
       @schedule.milestones == milestones.filter(milestone => milestone.amount > 0)
+        and @schedule.set_aside.is_empty()
     } else {
-      is_spread_over(not_for(Set.of(change.drop), old @schedule.milestones), @schedule.milestones)
+      is_spread_over(remaining, @schedule.milestones)
     }
   }
 
   claim if change.milestones is none {
-    raises_no_feature_milestone(old @schedule.milestones, @schedule.milestones)
+    raises_no_feature_milestone((old @schedule).unpaid(), @schedule.unpaid())
+  }
+
+  // A change that leaves nothing owed loses no unpaid milestone, unless it drops that milestone's
+  // feature or gives its own.
+  claim if succeeds
+      and change.milestones is none
+      and @price() <= @schedule.paid - @schedule.refunded {
+    @schedule.set_aside == remaining
   }
 
   claim if change.add.is_empty() { @price() <= (old self).price() }

@@ -28,10 +28,15 @@ pub type Schedule {
   pub readonly paid: Amount = 0,
   pub readonly refunded: Due = 0,
   pub readonly milestones: List<Milestone>,
+
+  // The milestones that were unpaid when a change left nothing owed, at their amounts before it.
+  pub readonly set_aside: List<Milestone> = [],
 }
   claim @refunded <= @paid
   claim total(@milestones) == max(@price - (@paid - @refunded), 0)
   claim every milestone in @milestones { milestone.amount > 0 }
+  claim every milestone in @set_aside { milestone.amount > 0 }
+  claim @milestones.is_empty() or @set_aside.is_empty()
 
 pub spec fn total(milestones: [Milestone]) -> Money {
   milestones.sum(milestone => Money(milestone.amount))
@@ -106,7 +111,10 @@ pub spec fn not_for(features: Set<Text>, milestones: [Milestone]) -> [Milestone]
 
 pub fn Schedule.new(price: Amount, take milestones: List<Milestone>) -> Schedule {
   claim succeeds == (total(old milestones) == price)
-  claim if succeeds { result.price == price and result.paid == 0 }
+  claim if succeeds {
+    result.price == price and result.paid == 0 and result.set_aside.is_empty()
+  }
+
   claim if succeeds {
     result.milestones == (old milestones).filter(milestone => milestone.amount > 0)
   }
@@ -129,6 +137,13 @@ fn add_up_to(amount: Due, milestones: [Milestone]) -> Bool {
   left == 0
 }
 
+// The milestones that are due or, while nothing is owed, those that are set aside.
+pub fn Schedule.unpaid(self) -> [Milestone] {
+  claim result == @milestones + @set_aside
+
+  if @set_aside.is_empty() { @milestones } else { @set_aside }
+}
+
 // What the client would have to pay to settle at this price. It's negative if they've paid more.
 pub fn Schedule.balance_at(self, price: Money) -> Money { price - (@paid - @refunded) }
 
@@ -146,7 +161,7 @@ pub fn Schedule.pay(edit self, amount: Amount) {
   claim fails == (old @paid + amount > max_amount)
   claim is_paid_in_order(old @milestones, @milestones)
   claim if fails { identical(self, old self) } else { @paid == old @paid + amount }
-  claim @price == old @price and @refunded == old @refunded
+  claim @price == old @price and @refunded == old @refunded and @set_aside == old @set_aside
 
   @paid = Amount.of(@paid + amount) else fail ScheduleError.too_much_paid
   @milestones = unpaid_after(amount, @milestones)
@@ -175,26 +190,30 @@ pub fn Schedule.refund(edit self, amount: Amount) {
   claim fails == (amount > (old self).refund_due())
   claim if fails { identical(self, old self) } else { @refunded == old @refunded + amount }
   claim @price == old @price and @paid == old @paid
-  claim @milestones == old @milestones
+  claim @milestones == old @milestones and @set_aside == old @set_aside
 
   if amount > @refund_due() { fail ScheduleError.refund_not_due(@refund_due()) }
   @refunded += amount
 }
 
 // Spreads what's owed at the new price over the milestones that remain. One that names a feature
-// may fall, but never rises.
+// may fall, but never rises. If nothing is owed, they're set aside until something is.
 pub fn Schedule.reprice(edit self, price: Due, dropped_features: Set<Text>) {
+  spec kept = not_for(dropped_features, (old self).unpaid())
+
   claim @price == price and @paid == old @paid and @refunded == old @refunded
-  claim is_spread_over(not_for(dropped_features, old @milestones), @milestones)
-  claim raises_no_feature_milestone(old @milestones, @milestones)
+  claim is_spread_over(kept, @milestones)
+  claim if price <= @paid - @refunded { @set_aside == kept }
+  claim raises_no_feature_milestone((old self).unpaid(), @unpaid())
 
   owed = max(@balance_at(price), 0)
-  remaining = @milestones.filter(milestone => {
+  remaining = @unpaid().filter(milestone => {
     not (milestone.feature is some(name) and dropped_features.has(name))
   })
 
   extra = owed - remaining.sum(milestone => Money(milestone.amount))
   @milestones = if extra > 0 { raised_by(extra, remaining) } else { lowered_to(owed, remaining) }
+  @set_aside = if owed == 0 { remaining } else { [] }
   @price = price
 }
 
@@ -206,13 +225,15 @@ pub fn Schedule.check_total(self, price: Due, milestones: [Milestone]) {
   if not add_up_to(owed, milestones) { fail ScheduleError.not_what_is_owed(owed) }
 }
 
-// Sets a new price, with these milestones in place of all that are unpaid.
+// Sets a new price, with these milestones in place of all that are unpaid or set aside.
 pub fn Schedule.replace(edit self, price: Due, milestones: [Milestone]) {
   proved require total(milestones) == max(price - (@paid - @refunded), 0)
   claim @price == price and @paid == old @paid and @refunded == old @refunded
   claim @milestones == milestones.filter(milestone => milestone.amount > 0)
+  claim @set_aside.is_empty()
 
   @milestones = milestones.filter(milestone => milestone.amount > 0)
+  @set_aside = []
   @price = price
 }
 

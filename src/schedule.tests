@@ -76,7 +76,7 @@ test "what was paid above the price is refunded, and no more" {
   expect schedule.refund_due() == 0
 
   schedule.reprice(700, Set())
-  expect schedule.summary() == "Balance 200.00"
+  expect schedule.summary() == "Launch 200.00"
 }
 
 test "the payments have to fit in an amount" {
@@ -84,6 +84,24 @@ test "the payments have to fit in an amount" {
   schedule.pay(max_amount)
   expect schedule.pay(0.01) fails ScheduleError.too_much_paid
   expect schedule.refund_due() == max_amount - 1000
+}
+
+test "a milestone that's set aside goes for good with its feature" {
+  var schedule = three_milestones()
+  schedule.pay(400)
+  schedule.reprice(400, Set())
+  schedule.reprice(300, Set.of(["shop"]))
+  schedule.reprice(1000, Set())
+  expect schedule.summary() == "Launch 600.00"
+}
+
+test "a milestone that's rounded to 0 while money is owed doesn't return" {
+  var schedule = three_milestones()
+  schedule.pay(400)
+  schedule.reprice(400.01, Set())
+  schedule.reprice(400, Set())
+  schedule.reprice(1000, Set())
+  expect schedule.summary() == "Launch 600.00"
 }
 
 // What may happen while nothing is owed. A change's price and a refund are given as shares of the
