@@ -558,6 +558,14 @@ test "a malformed price is a wrong option" with scenarios {
   })
 }
 
+test "a second price is a wrong option, even if it's the same" with scenarios {
+  with_tool(() => {
+    second = each("--price 7500", "--price 7000", "--drop shop --price=5000")
+    result = run_command("website.json --price 7000 {second}")
+    expect result.exit_code == 2 and result.stdout == "" and result.stderr.contains("--price")
+  })
+}
+
 test "--json repeats a change's price and milestones, which a payment then settles" with scenarios {
   with_tool(() => {
     input = example_and(
