@@ -48,7 +48,8 @@ If the client stops now, they owe 1,830.00.
 agreed price, with or without those, so adding `--price 8000` above grants the even trade. The file is
 never written, so add the change to its history once it's agreed. `--json` prints the same figures as
 JSON, and with no file the command reads standard input. It exits with 1 if the project is refused, 2
-for a wrong option or a file that can't be read, and 3 if the output couldn't be written.
+for a wrong option or a file that can't be read, and 3 if the output couldn't be written. A second
+`--price` or `--json` is a wrong option.
 
 | In the file | What it holds |
 |-|-|

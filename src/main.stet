@@ -33,7 +33,7 @@ fn report_error(exit_code: u8, message: Str) -> u8 {
 }
 
 fn main() -> u8 {
-  options = cli.read<Options>("rescope") catch e { return cli.report(e) }
+  options = cli.read<Options>("rescope", reject_repeats: true) catch e { return cli.report(e) }
   source = io.reader_or_stdin(options.file?.path()).read_all() catch e {
     return report_error(2, "{e}")
   }
