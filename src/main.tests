@@ -1147,3 +1147,53 @@ test "an empty list of milestones replaces those that were set aside" with scena
     }
   })
 }
+
+test "a feature that's dropped twice is named once, and echoed as given" with scenarios {
+  with_tool(() => {
+    input = with_milestones(example, feature_milestones)
+    expect run_command("--drop shop --drop shop", input: input) == CommandResult {
+      stdout: """
+        Drop shop
+          Price before              8,000.00
+          Credit for unbuilt work  -2,800.00
+          Cancellation fee            280.00
+          Price after               5,480.00
+
+        Features
+          pages  included
+          shop   abandoned
+
+        Tasks                 Done     Built    Charge
+          design    needed    100%  1,600.00  1,600.00
+          content   needed      0%      0.00  1,200.00
+          payments  wasted    100%  1,200.00  1,200.00
+          catalog   wasted     50%  1,200.00  1,320.00
+          checkout  canceled    0%      0.00    160.00
+
+        Payments
+          Received           3,000.00
+          Due at Pages live    500.00
+          Due at Balance     1,980.00
+          Revised price      5,480.00
+
+        If the client stops now, they owe 1,400.00.
+
+        """,
+    }
+
+    expect run_command("--drop shop --drop shop --json", input: input).stdout
+      .starts_with(`{"changes":[{"change":{"drop":["shop","shop"],"add":[]},`)
+  })
+}
+
+test "a recorded change's title names each feature once, in the order first given" with scenarios {
+  with_tool(() => {
+    input = example_and(
+      `{"change": {"drop": ["shop", "pages", "pages", "shop"], "add": ["booking", "booking"]}}, `
+        + `{"change": {"add": ["shop", "pages", "shop"]}}`
+    )
+    output = run_command("", input: input).stdout
+    expect output.starts_with("Swap shop, pages for booking\n")
+    expect output.contains("\nAdd shop, pages\n")
+  })
+}
