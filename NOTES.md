@@ -97,6 +97,8 @@ These fill in the details:
   their own old prices. So undoing an even swap restores the price, apart from fees.
 - Under `all_work`, a swap never gets less discount than it would under `swaps`.
 - A change can't drop a feature that isn't in the project, or add one that is, even if it drops it too.
+- A change may list a feature twice. Its title names each once, in the order first given, and the JSON
+  echoes the change as given.
 - Progress can't go down, or be made on a task that nothing needs. It may be made before the tasks
   that it builds on are done.
 - Tasks may need each other, and then come and go together.

@@ -36,9 +36,12 @@ fn shown(amount: Money) -> Text { amount.text().with_commas() }
 
 fn row(label: Str, amount: Money) -> List<Text> { ["  {label}", shown(amount)] }
 
+// Names each feature once, in the order first given.
+fn feature_list(names: [Text]) -> Text { Set.of(names).keys().join(", ") }
+
 fn change_title(change: Change) -> Text {
-  dropped = change.drop.join(", ")
-  added = change.add.join(", ")
+  dropped = feature_list(change.drop)
+  added = feature_list(change.add)
   match (change.drop.is_empty(), change.add.is_empty()) {
     (false, false) => "Swap {dropped} for {added}"
     (false, true) => "Drop {dropped}"
