@@ -61,6 +61,14 @@ for a wrong option or a file that can't be read, and 3 if the output couldn't be
 | `history` | In order, any of `{"progress": {"catalog": 50}}` (the whole percentage done so far), `{"payment": 3000}`, `{"refund": 200}` and `{"change": {"drop": ["shop"], "add": ["booking"]}}` |
 | A `change` | Any of `drop`, `add`, an agreed `price` for the whole project, and `milestones` in the agreement's form |
 
+**Editing the plan reprices work that's already agreed.** The whole history is priced by the file's
+present tasks, features and terms, and nothing can tell that they were edited. Record the swap above,
+finish calendar and reservations, and then raise calendar's list price to 4,500, and the agreed 9,780.00
+becomes 10,780.00. Editing a `minimum_fee`, any `needs` or the `terms` can reprice the past too.
+
+So leave the terms, and every task and feature that's been ordered, alone, even after it's finished or
+dropped. Order extra work as new tasks in a new feature, and `add` that feature in a change.
+
 ## How it prices
 
 - The fixed price is shared among the bid's tasks in proportion to their list prices. A task keeps

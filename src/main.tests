@@ -1197,3 +1197,29 @@ test "a recorded change's title names each feature once, in the order first give
     expect output.contains("\nAdd shop, pages\n")
   })
 }
+
+test "editing an ordered task reprices the past, and new tasks in a new feature don't"
+    with scenarios {
+  with_tool(() => {
+    agreed = example_and(
+      `{"change": {"drop": ["shop"], "add": ["booking"]}}, `
+        + `{"progress": {"calendar": 100, "reservations": 100}}`
+    )
+    expect run_command("", input: agreed.replace("3500", "4500")).stdout
+      .contains("\n  Revised price  10,780.00\n")
+
+    extended = agreed
+      .replace(
+        `"tasks": [`,
+        `"tasks": [{"name": "sync", "list_price": 600, "needs": ["calendar"]},`,
+      )
+      .replace(`["reservations"]}`, `["reservations"]}, {"name": "sync", "needs": ["sync"]}`)
+    expect run_command("", input: extended) == run_command("", input: agreed)
+    expect run_command("--add sync", input: extended).stdout.contains("""
+      Add sync
+        Price before   9,780.00
+        New work         600.00
+        Price after   10,380.00
+      """)
+  })
+}
