@@ -2,13 +2,7 @@
 
 ## Open questions about the spec
 
-- **May a minimum fee be more than what's left of its task's price?** The ticket charges the minimum
-  whenever a task is canceled, but a discount, progress or a concession can leave less than that
-  unbuilt. Canceling the task would then cost more than finishing it, against rule 6. So for now a fee
-  stops at the task's unbuilt price, and a finished task has none. With a minimum of 400, checkout's
-  fee at 90% done is the 160.00 that's left, and the developer bears the other 240.00. The limit is on
-  each task, even in a swap or beside other tasks' credits, so that a fee doesn't depend on what else
-  is in the change. To charge the whole minimum, the owner would have to relax rule 6.
+None.
 
 ## Rules that must always hold
 
@@ -49,8 +43,10 @@ The owner has settled these:
   begun have gone. The order of the changes doesn't matter. Work that the developer could sell to
   another client earns this client no credit.
 - A canceled task's fee is the terms' percentage of the part that wasn't built, or the task's minimum
-  fee if that's more (but see the open question). It applies to swaps, drops and stopping alike, and
-  each time that the task is canceled. There's no non-refundable deposit, and no minimum price.
+  fee if that's more. It applies to swaps, drops and stopping alike, and each time that the task is
+  canceled. There's no non-refundable deposit, and no minimum price.
+- A fee never exceeds its own task's unbuilt price, whatever its minimum, so a finished task has none.
+  The limit is on each task, even in a swap or beside other tasks' credits.
 - A minimum fee above its task's list price is refused, even if the task is never ordered.
 - A concession can take a fee below its minimum. One on a task's unbuilt price doesn't reduce the
   minimum, and `conceded` goes by the same minimums with and without agreed prices.
@@ -59,7 +55,7 @@ The owner has settled these:
 - Each swap is priced on its own. So a swap for larger work, once it's swapped back, doesn't recover
   its whole discount.
 - Canceled work never comes back below its old price, even where that keeps a premium or leaves a
-  share of the discount unused.
+  share of the discount unused. So the same work can cost more in one change than in two.
 - A change may have an agreed price for the whole project, from what's built in all up to its quote.
   The quote less that price is the concession. It comes off the unbuilt price of the tasks that the
   change orders, then the fees still charged on all canceled tasks, then the unbuilt price of the
@@ -69,6 +65,8 @@ The owner has settled these:
   had no price ever been agreed.
 - So a canceled task that's ordered again loses the concession on its unbuilt part. Only the fee that's
   still charged is waived, and its built part keeps its charge.
+- A feature that's dropped and later taken back can lose both its discount and its concession, so the
+  same features can then cost more than the bid.
 - A change may have milestones, which replace all unpaid ones. It's refused if they name a feature that
   isn't in the project after it, if no feature remains, or if they don't add up to what's then owed.
 - After any other change, what's owed is spread over the remaining milestones in proportion, if it's no

@@ -88,3 +88,8 @@ from examples/website.json.
    and run with `--add shop`. The same features, with no work done between, now cost 8,400.00. Shop has
    lost both its discount and its concession, and the statement shows that only as "New work". An
    agreed price on the last change avoids it.
+
+## 2027-01-09, the owner's decisions
+
+None of the six cases above is still open. Cases 1, 4 and 6 stay as built, and 2 and 3 are fixed.
+NOTES.md has their rules. For case 5 the answers stay, and README.md warns of it.
