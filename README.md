@@ -266,7 +266,7 @@ tested:
 
 Generated projects are compared with a slow model, on every figure and label of the statement and of
 each change. The printed rows of generated histories are added up, and a script runs a project of
-100,000 tasks and 200 changes.
+100,000 tasks, with up to 100,000 milestones and 400 changes.
 
 Indexes and sums are checked at run time, so it isn't proved that a call never panics. The bid's
 price, the total of the list prices and the total of the payments can each be up to 10^15, which keeps

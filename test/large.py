@@ -82,6 +82,20 @@ history = [{"change": {kind: ["f0"]}} for _ in range(swaps // 2) for kind in ["d
 statement = statement_of({**project, "tasks": minimums, "history": history[:-1]})
 assert [task["charge"] for task in statement["tasks"]] == [i % 11 for i in range(chain + 1)]
 
+# The same project, with a deposit and then a milestone for each task of the groundwork, half of them
+# for its feature. They're set aside through many changes, and then return to take on more work.
+deposit = 4 * chain + 8
+staged = agreement(["f0"], [deposit] + [4] * chain, fee_percent=0)
+unpaid = staged["milestones"][1:]
+for milestone in unpaid[::2]:
+    milestone["feature"] = "f0"
+history = [{"payment": deposit}] + [{"change": {"price": deposit}}] * swaps
+history += [{"change": {"add": [f"f{i + 1}"]}} for i in range(swaps)]
+dearer = tasks[: chain + 1] + [{**task, "list_price": 5 * chain} for task in tasks[chain + 1 :]]
+statement = statement_of({**project, "tasks": dearer, "agreement": staged, "history": history})
+assert statement["milestones"][::2] == unpaid[::2]
+assert statement["milestones"][1::2] == [{**due, "amount": 10 * swaps - 4} for due in unpaid[1::2]]
+
 # The highest bid for the cheapest task, and then the dearest addition, nearly double the limit.
 project = {
     "tasks": [{"name": "a", "list_price": 1}, {"name": "b", "list_price": MAX_AMOUNT - 1}],
@@ -105,6 +119,12 @@ for price in [2 * MAX_AMOUNT - 2, 132 * MAX_AMOUNT // 100]:
     statement = statement_of({**project, "history": history})
     assert statement["revised_price"] == price
     assert statement["conceded"] == 2 * MAX_AMOUNT - 1 - price
+
+# The highest bid's milestone for its feature takes none of the dearest addition.
+bid = agreement(["a"], [MAX_AMOUNT], fee_percent=100)
+bid["milestones"][0]["feature"] = "a"
+statement = statement_of({**project, "agreement": bid, "history": [{"change": {"add": ["b"]}}]})
+assert statement["milestones"] == bid["milestones"] + [{"name": "Balance", "amount": MAX_AMOUNT - 1}]
 
 # The largest minimum is charged in full, beside the fee on the highest bid.
 project["tasks"][1]["minimum_fee"] = MAX_AMOUNT - 1
