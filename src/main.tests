@@ -5,6 +5,16 @@ import ./money { Money }
 const example: Str = embed "../examples/website.json"
 const swapped: Str = embed "../examples/website-swapped.txt"
 
+// Runs the command on a machine whose project.json has this text.
+pub fn run_with_file(source: Str, arguments: Str, input: Str = "") -> CommandResult {
+  var result = CommandResult {}
+  scenarios.run(main, autostart: false, files: [("project.json", source)], () => {
+    result = run_command(arguments, input: input)
+  })
+
+  result
+}
+
 fn with_tool(scene: fn()) {
   scenarios.run(main, autostart: false, files: [("website.json", example)], scene)
 }
@@ -322,220 +332,6 @@ test "a project that's refused exits with 1, and a file that can't be read with 
 
     expect run_command("x")
       == CommandResult { exit_code: 2, stderr: "rescope: \"x\": no such file or folder\n" }
-  })
-}
-
-test "an agreed price grants the even trade" with scenarios {
-  with_tool(() => {
-    expect run_command("website.json --drop shop --add booking --price 8000") == CommandResult {
-      stdout: """
-        Swap shop for booking
-          Price before              8,000.00
-          Credit for unbuilt work  -2,800.00
-          Cancellation fee            280.00
-          New work                  5,000.00
-          Discount carried over      -700.00
-          Agreed concession        -1,780.00
-          Price after               8,000.00
-
-        Features
-          pages    included
-          shop     abandoned
-          booking  included
-
-        Tasks                     Done     Built    Charge
-          design        needed    100%  1,600.00  1,600.00
-          content       needed      0%      0.00  1,200.00
-          payments      reusable  100%  1,200.00  1,200.00
-          catalog       wasted     50%  1,200.00  1,320.00
-          checkout      canceled    0%      0.00    160.00
-          calendar      needed      0%      0.00  1,764.00
-          reservations  needed      0%      0.00    756.00
-
-        Payments
-          Received       3,000.00
-          Due at Beta    2,000.00
-          Due at Launch  3,000.00
-          Revised price  8,000.00
-
-        Concessions take 1,780.00 off this price.
-        If the client stops now, they owe 1,652.00.
-
-        """,
-    }
-  })
-}
-
-test "a concession that uses up the new work comes off the fees" with scenarios {
-  with_tool(() => {
-    expect run_command("website.json --drop shop --add booking --price 5300.01") == CommandResult {
-      stdout: """
-        Swap shop for booking
-          Price before              8,000.00
-          Credit for unbuilt work  -2,800.00
-          Cancellation fee            280.00
-          New work                  5,000.00
-          Discount carried over      -700.00
-          Agreed concession        -4,479.99
-          Price after               5,300.01
-
-        Features
-          pages    included
-          shop     abandoned
-          booking  included
-
-        Tasks                     Done     Built    Charge
-          design        needed    100%  1,600.00  1,600.00
-          content       needed      0%      0.00  1,200.00
-          payments      reusable  100%  1,200.00  1,200.00
-          catalog       wasted     50%  1,200.00  1,242.86
-          checkout      canceled    0%      0.00     57.15
-          calendar      needed      0%      0.00      0.00
-          reservations  needed      0%      0.00      0.00
-
-        Payments
-          Received       3,000.00
-          Due at Beta      920.00
-          Due at Launch  1,380.01
-          Revised price  5,300.01
-
-        Concessions take 4,479.99 off this price.
-        If the client stops now, they owe 1,220.01.
-
-        """,
-    }
-  })
-}
-
-test "a later swap goes by the reduced prices, and gets its usual discount" with scenarios {
-  with_tool(() => {
-    swap = `{"change": {"drop": ["shop"], "add": ["booking"], "price": 8000}}`
-    forum = `{"name": "forum", "list_price": 4000, "needs": ["design"]}`
-    input = example_and(swap + `, {"progress": {"calendar": 50}}`)
-      .replace(`["calendar", "payments"]}`, `["calendar", "payments"]}, ` + forum)
-      .replace(`["reservations"]}`, `["reservations"]}, {"name": "members", "needs": ["forum"]}`)
-    expect run_command("--drop booking --add members", input: input) == CommandResult {
-      stdout: """
-        Swap shop for booking
-          Price before              8,000.00
-          Credit for unbuilt work  -2,800.00
-          Cancellation fee            280.00
-          New work                  5,000.00
-          Discount carried over      -700.00
-          Agreed concession        -1,780.00
-          Price after               8,000.00
-
-        Swap booking for members
-          Price before              8,000.00
-          Credit for unbuilt work  -1,638.00
-          Cancellation fee            163.80
-          New work                  4,000.00
-          Discount carried over      -455.00
-          Price after              10,070.80
-
-        Features
-          pages    included
-          shop     abandoned
-          booking  abandoned
-          members  included
-
-        Tasks                     Done     Built    Charge
-          design        needed    100%  1,600.00  1,600.00
-          content       needed      0%      0.00  1,200.00
-          payments      wasted    100%  1,200.00  1,200.00
-          catalog       wasted     50%  1,200.00  1,320.00
-          checkout      canceled    0%      0.00    160.00
-          calendar      wasted     50%    882.00    970.20
-          reservations  canceled    0%      0.00     75.60
-          forum         needed      0%      0.00  3,545.00
-
-        Payments
-          Received        3,000.00
-          Due at Beta     2,828.32
-          Due at Launch   4,242.48
-          Revised price  10,070.80
-
-        Concessions take 738.70 off this price.
-        If the client stops now, they owe 2,800.30.
-
-        """,
-    }
-  })
-}
-
-test "only the fee that's still charged is waived" with scenarios {
-  with_tool(() => {
-    input = example_and(`{"change": {"drop": ["shop"], "price": 5300}}`)
-    expect run_command("--add shop", input: input) == CommandResult {
-      stdout: """
-        Drop shop
-          Price before              8,000.00
-          Credit for unbuilt work  -2,800.00
-          Cancellation fee            280.00
-          Agreed concession          -180.00
-          Price after               5,300.00
-
-        Add shop
-          Price before        5,300.00
-          New work            3,500.00
-          Earlier fee waived   -100.00
-          Price after         8,700.00
-
-        Features
-          pages  included
-          shop   included
-
-        Tasks               Done     Built    Charge
-          design    needed  100%  1,600.00  1,600.00
-          content   needed    0%      0.00  1,200.00
-          payments  needed  100%  1,200.00  1,200.00
-          catalog   needed   50%  1,200.00  2,700.00
-          checkout  needed    0%      0.00  2,000.00
-
-        Payments
-          Received       3,000.00
-          Due at Beta    2,280.00
-          Due at Launch  3,420.00
-          Revised price  8,700.00
-
-        If the client stops now, they owe 1,470.00.
-
-        """,
-    }
-  })
-}
-
-test "a price alone renegotiates the project, and may leave a refund due" with scenarios {
-  with_tool(() => {
-    input = example_and(`{"payment": 2000}`)
-    expect run_command("--price 4500", input: input) == CommandResult {
-      stdout: """
-        Renegotiate
-          Price before        8,000.00
-          Agreed concession  -3,500.00
-          Price after         4,500.00
-
-        Features
-          pages  included
-          shop   included
-
-        Tasks               Done     Built    Charge
-          design    needed  100%  1,600.00  1,600.00
-          content   needed    0%      0.00    150.00
-          payments  needed  100%  1,200.00  1,200.00
-          catalog   needed   50%  1,200.00  1,350.00
-          checkout  needed    0%      0.00    200.00
-
-        Payments
-          Received       5,000.00
-          Refund due      -500.00
-          Revised price  4,500.00
-
-        Concessions take 3,500.00 off this price.
-        If the client stops now, they get back 950.00.
-
-        """,
-    }
   })
 }
 
