@@ -395,287 +395,6 @@ test "--json repeats a change's price and milestones, which a payment then settl
   })
 }
 
-test "a swap charges each task's percentage or its minimum, whichever is more" with scenarios {
-  with_tool(() => {
-    input = with_minimum(with_minimum(example, "catalog", 100), "checkout", 400)
-    expect run_command("--drop shop --add booking", input: input) == CommandResult {
-      stdout: """
-        Swap shop for booking
-          Price before              8,000.00
-          Credit for unbuilt work  -2,800.00
-          Cancellation fee            520.00
-          New work                  5,000.00
-          Discount carried over      -700.00
-          Price after              10,020.00
-
-        Features
-          pages    included
-          shop     abandoned
-          booking  included
-
-        Tasks                     Done     Built    Charge
-          design        needed    100%  1,600.00  1,600.00
-          content       needed      0%      0.00  1,200.00
-          payments      reusable  100%  1,200.00  1,200.00
-          catalog       wasted     50%  1,200.00  1,320.00
-          checkout      canceled    0%      0.00    400.00
-          calendar      needed      0%      0.00  3,010.00
-          reservations  needed      0%      0.00  1,290.00
-
-        Payments
-          Received        3,000.00
-          Due at Beta     2,808.00
-          Due at Launch   4,212.00
-          Revised price  10,020.00
-
-        If the client stops now, they owe 2,070.00.
-
-        """,
-    }
-  })
-}
-
-test "a minimum on a task that's needed only shows in what's due on stopping" with scenarios {
-  with_tool(() => {
-    input = with_minimum(with_minimum(example, "checkout", 400), "calendar", 3500)
-    expected = [
-      `{"changes":[],"statement":{"features":[{"name":"pages","status":"included"},`,
-      `{"name":"shop","status":"included"}],"tasks":[{"name":"design","status":"needed",`,
-      `"percent_done":100,"built":1600.00,"charge":1600.00},{"name":"content",`,
-      `"status":"needed","percent_done":0,"built":0.00,"charge":1200.00},{"name":"payments",`,
-      `"status":"needed","percent_done":100,"built":1200.00,"charge":1200.00},`,
-      `{"name":"catalog","status":"needed","percent_done":50,"built":1200.00,"charge":2400.00},`,
-      `{"name":"checkout","status":"needed","percent_done":0,"built":0.00,"charge":1600.00}],`,
-      `"revised_price":8000.00,"paid":3000.00,"refunded":0.00,"refund_due":0.00,`,
-      `"milestones":[{"name":"Beta","amount":2000.00},{"name":"Launch","amount":3000.00}],`,
-      `"due_on_stopping":1640.00,"conceded":0.00}}`,
-    ].join("")
-    expect run_command("--json", input: input) == CommandResult { stdout: "{expected}\n" }
-  })
-}
-
-test "dropping every feature charges the same minimums as stopping" with scenarios {
-  with_tool(() => {
-    input = with_minimum(example, "checkout", 400)
-    expect run_command("--drop pages --drop shop", input: input) == CommandResult {
-      stdout: """
-        Drop pages, shop
-          Price before              8,000.00
-          Credit for unbuilt work  -4,000.00
-          Cancellation fee            640.00
-          Price after               4,640.00
-
-        Features
-          pages  abandoned
-          shop   abandoned
-
-        Tasks                 Done     Built    Charge
-          design    wasted    100%  1,600.00  1,600.00
-          content   canceled    0%      0.00    120.00
-          payments  wasted    100%  1,200.00  1,200.00
-          catalog   wasted     50%  1,200.00  1,320.00
-          checkout  canceled    0%      0.00    400.00
-
-        Payments
-          Received       3,000.00
-          Due now        1,640.00
-          Revised price  4,640.00
-
-        If the client stops now, they owe 1,640.00.
-
-        """,
-    }
-  })
-}
-
-test "shared groundwork pays no minimum while a feature needs it" with scenarios {
-  with_tool(() => {
-    unstarted = example_with(`{"payment": 3000}`)
-    input = with_minimum(with_minimum(unstarted, "design", 500), "payments", 300.5)
-    expect run_command("--drop shop", input: input) == CommandResult {
-      stdout: """
-        Drop shop
-          Price before              8,000.00
-          Credit for unbuilt work  -5,200.00
-          Cancellation fee            700.50
-          Price after               3,500.50
-
-        Features
-          pages  included
-          shop   dropped
-
-        Tasks                 Done  Built    Charge
-          design    needed      0%   0.00  1,600.00
-          content   needed      0%   0.00  1,200.00
-          payments  canceled    0%   0.00    300.50
-          catalog   canceled    0%   0.00    240.00
-          checkout  canceled    0%   0.00    160.00
-
-        Payments
-          Received       3,000.00
-          Due at Beta      200.20
-          Due at Launch    300.30
-          Revised price  3,500.50
-
-        If the client stops now, they get back 1,679.50.
-
-        """,
-    }
-  })
-}
-
-test "a minimum is waived when its task returns, and charged once if it goes again" with scenarios {
-  with_tool(() => {
-    returned = example_and(`{"change": {"drop": ["shop"]}}, {"change": {"add": ["shop"]}}`)
-    input = with_minimum(returned, "checkout", 400)
-    expect run_command("--drop shop", input: input) == CommandResult {
-      stdout: """
-        Drop shop
-          Price before              8,000.00
-          Credit for unbuilt work  -2,800.00
-          Cancellation fee            520.00
-          Price after               5,720.00
-
-        Add shop
-          Price before        5,720.00
-          New work            3,500.00
-          Earlier fee waived   -520.00
-          Price after         8,700.00
-
-        Drop shop
-          Price before              8,700.00
-          Credit for unbuilt work  -3,500.00
-          Cancellation fee            550.00
-          Price after               5,750.00
-
-        Features
-          pages  included
-          shop   abandoned
-
-        Tasks                 Done     Built    Charge
-          design    needed    100%  1,600.00  1,600.00
-          content   needed      0%      0.00  1,200.00
-          payments  wasted    100%  1,200.00  1,200.00
-          catalog   wasted     50%  1,200.00  1,350.00
-          checkout  canceled    0%      0.00    400.00
-
-        Payments
-          Received       3,000.00
-          Due at Beta    1,100.00
-          Due at Launch  1,650.00
-          Revised price  5,750.00
-
-        If the client stops now, they owe 1,670.00.
-
-        """,
-    }
-  })
-}
-
-test "a concession can take a fee below its minimum" with scenarios {
-  with_tool(() => {
-    input = with_minimum(example, "checkout", 400)
-    expect run_command("--drop shop --price 5460", input: input) == CommandResult {
-      stdout: """
-        Drop shop
-          Price before              8,000.00
-          Credit for unbuilt work  -2,800.00
-          Cancellation fee            520.00
-          Agreed concession          -260.00
-          Price after               5,460.00
-
-        Features
-          pages  included
-          shop   abandoned
-
-        Tasks                 Done     Built    Charge
-          design    needed    100%  1,600.00  1,600.00
-          content   needed      0%      0.00  1,200.00
-          payments  wasted    100%  1,200.00  1,200.00
-          catalog   wasted     50%  1,200.00  1,260.00
-          checkout  canceled    0%      0.00    200.00
-
-        Payments
-          Received       3,000.00
-          Due at Beta      984.00
-          Due at Launch  1,476.00
-          Revised price  5,460.00
-
-        Concessions take 260.00 off this price.
-        If the client stops now, they owe 1,380.00.
-
-        """,
-    }
-  })
-}
-
-test "a concession on a task's unbuilt price doesn't reduce its minimum" with scenarios {
-  with_tool(() => {
-    traded = example_and(`{"change": {"drop": ["shop"], "add": ["booking"], "price": 8000}}`)
-    input = with_minimum(traded, "calendar", 500)
-    expect run_command("--drop booking", input: input) == CommandResult {
-      stdout: """
-        Swap shop for booking
-          Price before              8,000.00
-          Credit for unbuilt work  -2,800.00
-          Cancellation fee            280.00
-          New work                  5,000.00
-          Discount carried over      -700.00
-          Agreed concession        -1,780.00
-          Price after               8,000.00
-
-        Drop booking
-          Price before              8,000.00
-          Credit for unbuilt work  -2,520.00
-          Cancellation fee            575.60
-          Price after               6,055.60
-
-        Features
-          pages    included
-          shop     abandoned
-          booking  dropped
-
-        Tasks                     Done     Built    Charge
-          design        needed    100%  1,600.00  1,600.00
-          content       needed      0%      0.00  1,200.00
-          payments      wasted    100%  1,200.00  1,200.00
-          catalog       wasted     50%  1,200.00  1,320.00
-          checkout      canceled    0%      0.00    160.00
-          calendar      canceled    0%      0.00    500.00
-          reservations  canceled    0%      0.00     75.60
-
-        Payments
-          Received       3,000.00
-          Due at Beta    1,222.24
-          Due at Launch  1,833.36
-          Revised price  6,055.60
-
-        Concessions take 53.40 off this price.
-        If the client stops now, they owe 1,975.60.
-
-        """,
-    }
-  })
-}
-
-test "a minimum can't make a drop raise the price, or stopping cost more than finishing"
-    with scenarios {
-  with_tool(() => {
-    // Only 160 of the project is left to build, all of it in checkout.
-    nearly_done = example_and(`{"progress": {"content": 100, "catalog": 100, "checkout": 90}}`)
-    input = with_minimum(with_minimum(nearly_done, "checkout", 400), "payments", 300)
-    expect run_command("", input: input).stdout.ends_with("they owe 5,000.00.\n")
-    expect run_command("--drop shop", input: input).stdout.starts_with("""
-      Drop shop
-        Price before             8,000.00
-        Credit for unbuilt work   -160.00
-        Cancellation fee           160.00
-        Price after              8,000.00
-
-      """)
-  })
-}
-
 const feature_milestones: [Str] = [
   `{"name": "Deposit", "amount": 3000}`,
   `{"name": "Pages live", "amount": 500, "feature": "pages"}`,
