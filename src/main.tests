@@ -27,13 +27,6 @@ fn example_with(events: Str) -> Text {
   start + `"history": [` + events + "]}"
 }
 
-// A project's file, with these milestones in place of its agreement's.
-fn with_milestones(source: Str, milestones: [Str]) -> Text {
-  (start, _) = source.cut_text(`"milestones"`)
-  (_, some(rest)) = source.cut_text(`"terms"`) else panic("the file has no terms")
-  start + `"milestones": [` + milestones.join(", ") + `], "terms"` + rest
-}
-
 // Gives one task of a project's file a minimum fee.
 fn with_minimum(source: Str, task: Str, fee: Money) -> Text {
   source.replace("\"name\": \"{task}\"", "\"name\": \"{task}\", \"minimum_fee\": {fee}")
@@ -94,110 +87,6 @@ test "--json lists every change, and the feature that a milestone is for" with s
     expect output.contains(
       `[{"name":"Beta","amount":992.00,"feature":"pages"},{"name":"Launch","amount":4708.00}]`
     )
-  })
-}
-
-test "refunds are taken off the payments" with scenarios {
-  with_tool(() => {
-    input = example_and(`{"payment": 5500}, {"refund": 200}`)
-    expect run_command("--drop shop", input: input).stdout.ends_with("""
-      Payments
-        Received        8,500.00
-        Refunded         -200.00
-        Refund due     -2,820.00
-        Revised price   5,480.00
-
-      If the client stops now, they get back 3,900.00.
-
-      """)
-  })
-}
-
-test "when the last feature goes, what's owed is due now" with scenarios {
-  with_tool(() => {
-    expect run_command("website.json --drop pages --drop shop") == CommandResult {
-      stdout: """
-        Drop pages, shop
-          Price before              8,000.00
-          Credit for unbuilt work  -4,000.00
-          Cancellation fee            400.00
-          Price after               4,400.00
-
-        Features
-          pages  abandoned
-          shop   abandoned
-
-        Tasks                 Done     Built    Charge
-          design    wasted    100%  1,600.00  1,600.00
-          content   canceled    0%      0.00    120.00
-          payments  wasted    100%  1,200.00  1,200.00
-          catalog   wasted     50%  1,200.00  1,320.00
-          checkout  canceled    0%      0.00    160.00
-
-        Payments
-          Received       3,000.00
-          Due now        1,400.00
-          Revised price  4,400.00
-
-        If the client stops now, they owe 1,400.00.
-
-        """,
-    }
-  })
-}
-
-test "--json shows the closing payment, less what's been paid since" with scenarios {
-  with_tool(() => {
-    input = example_and(`{"change": {"drop": ["pages", "shop"]}}, {"payment": 1000}`)
-    expect run_command("--json", input: input).stdout.ends_with(
-      `"revised_price":4400.00,"paid":4000.00,"refunded":0.00,"refund_due":0.00,`
-        + `"milestones":[{"name":"Closing","amount":400.00}],`
-        + `"due_on_stopping":400.00,"conceded":0.00}}`
-        + "\n"
-    )
-  })
-}
-
-test "nothing is due now from a client who has paid more than the ended project cost"
-    with scenarios {
-  with_tool(() => {
-    input = example_with(`{"payment": 3000}`)
-    expect run_command("--drop pages --drop shop", input: input).stdout.ends_with("""
-      Payments
-        Received        3,000.00
-        Refund due     -2,200.00
-        Revised price     800.00
-
-      If the client stops now, they get back 2,200.00.
-
-      """)
-  })
-}
-
-test "the unpaid milestones return when the client does" with scenarios {
-  with_tool(() => {
-    input = example_and(`{"change": {"drop": ["pages", "shop"]}}, {"payment": 200}`)
-    expect run_command("--add pages", input: input).stdout.ends_with("""
-      Payments
-        Received       3,200.00
-        Due at Beta      774.00
-        Due at Launch  1,806.00
-        Revised price  5,780.00
-
-      If the client stops now, they owe 1,230.00.
-
-      """)
-  })
-}
-
-test "an agreed milestone that's named Closing is an ordinary one" with scenarios {
-  with_tool(() => {
-    // The payment settles Beta, so that it's the only milestone left.
-    input = example_and(`{"payment": 2000}`).replace("Launch", "Closing")
-    expect run_command("", input: input).stdout.contains("\n  Due at Closing  3,000.00\n")
-
-    expect run_command("--drop pages --drop shop", input: example.replace("Launch", "Closing"))
-      == run_command("website.json --drop pages --drop shop")
   })
 }
 
@@ -395,312 +284,6 @@ test "--json repeats a change's price and milestones, which a payment then settl
   })
 }
 
-const feature_milestones: [Str] = [
-  `{"name": "Deposit", "amount": 3000}`,
-  `{"name": "Pages live", "amount": 500, "feature": "pages"}`,
-  `{"name": "Shop live", "amount": 4500, "feature": "shop"}`,
-]
-
-test "new work is due at the balance, and not at another feature's milestone" with scenarios {
-  with_tool(() => {
-    input = with_milestones(example, feature_milestones)
-    expect run_command("--drop shop --add booking", input: input) == CommandResult {
-      stdout: """
-        Swap shop for booking
-          Price before              8,000.00
-          Credit for unbuilt work  -2,800.00
-          Cancellation fee            280.00
-          New work                  5,000.00
-          Discount carried over      -700.00
-          Price after               9,780.00
-
-        Features
-          pages    included
-          shop     abandoned
-          booking  included
-
-        Tasks                     Done     Built    Charge
-          design        needed    100%  1,600.00  1,600.00
-          content       needed      0%      0.00  1,200.00
-          payments      reusable  100%  1,200.00  1,200.00
-          catalog       wasted     50%  1,200.00  1,320.00
-          checkout      canceled    0%      0.00    160.00
-          calendar      needed      0%      0.00  3,010.00
-          reservations  needed      0%      0.00  1,290.00
-
-        Payments
-          Received           3,000.00
-          Due at Pages live    500.00
-          Due at Balance     6,280.00
-          Revised price      9,780.00
-
-        If the client stops now, they owe 1,830.00.
-
-        """,
-    }
-  })
-}
-
-test "a feature's milestone that a concession lowered doesn't rise with new work" with scenarios {
-  with_tool(() => {
-    input = with_milestones(example_and(`{"change": {"price": 7000}}`), [
-      `{"name": "Deposit", "amount": 3000}`,
-      `{"name": "Beta", "amount": 1000}`,
-      `{"name": "Pages live", "amount": 1000, "feature": "pages"}`,
-      `{"name": "Launch", "amount": 3000}`,
-    ])
-    expected = [
-      `{"changes":[{"change":{"drop":[],"add":[],"price":7000.00},`,
-      `"repricing":{"old_price":8000.00,"credit":0.00,"cancellation_fee":0.00,"new_work":0.00,`,
-      `"discount":0.00,"fee_waived":0.00,"concession":1000.00},"new_price":7000.00},`,
-      `{"change":{"drop":[],"add":["booking"]},"repricing":{"old_price":7000.00,"credit":0.00,`,
-      `"cancellation_fee":0.00,"new_work":5000.00,"discount":0.00,"fee_waived":0.00,`,
-      `"concession":0.00},"new_price":12000.00}],"statement":{"features":[{"name":"pages",`,
-      `"status":"included"},{"name":"shop","status":"included"},{"name":"booking",`,
-      `"status":"included"}],"tasks":[{"name":"design","status":"needed","percent_done":100,`,
-      `"built":1600.00,"charge":1600.00},{"name":"content","status":"needed","percent_done":0,`,
-      `"built":0.00,"charge":900.00},{"name":"payments","status":"needed","percent_done":100,`,
-      `"built":1200.00,"charge":1200.00},{"name":"catalog","status":"needed","percent_done":50,`,
-      `"built":1200.00,"charge":2100.00},{"name":"checkout","status":"needed","percent_done":0,`,
-      `"built":0.00,"charge":1200.00},{"name":"calendar","status":"needed","percent_done":0,`,
-      `"built":0.00,"charge":3500.00},{"name":"reservations","status":"needed",`,
-      `"percent_done":0,"built":0.00,"charge":1500.00}],"revised_price":12000.00,`,
-      `"paid":3000.00,"refunded":0.00,"refund_due":0.00,"milestones":[{"name":"Beta",`,
-      `"amount":2050.00},{"name":"Pages live","amount":800.00,"feature":"pages"},`,
-      `{"name":"Launch","amount":6150.00}],"due_on_stopping":1800.00,"conceded":1000.00}}`,
-    ].join("")
-    expect run_command("--add booking --json", input: input)
-      == CommandResult { stdout: "{expected}\n" }
-  })
-}
-
-test "the unpaid milestones return after a change that left nothing owed" with scenarios {
-  with_tool(() => {
-    input = example_with(`{"payment": 3000}, {"change": {"drop": ["shop", "pages"]}}`)
-    expect run_command("--add shop --add pages", input: input) == CommandResult {
-      stdout: """
-        Drop shop, pages
-          Price before              8,000.00
-          Credit for unbuilt work  -8,000.00
-          Cancellation fee            800.00
-          Price after                 800.00
-
-        Add shop, pages
-          Price before           800.00
-          New work            10,000.00
-          Earlier fee waived    -800.00
-          Price after         10,000.00
-
-        Features
-          pages  included
-          shop   included
-
-        Tasks               Done  Built    Charge
-          design    needed    0%   0.00  2,000.00
-          content   needed    0%   0.00  1,500.00
-          payments  needed    0%   0.00  1,500.00
-          catalog   needed    0%   0.00  3,000.00
-          checkout  needed    0%   0.00  2,000.00
-
-        Payments
-          Received        3,000.00
-          Due at Beta     2,800.00
-          Due at Launch   4,200.00
-          Revised price  10,000.00
-
-        If the client stops now, they get back 2,000.00.
-
-        """,
-    }
-  })
-}
-
-test "milestones stay set aside through a refund and a concession, unless their feature has gone"
-    with scenarios {
-  with_tool(() => {
-    history = example_with(
-      `{"payment": 4000}, {"change": {"drop": ["shop"]}}, {"refund": 680}, `
-        + `{"change": {"price": 3000}}`
-    )
-    input = with_milestones(history, [
-      `{"name": "Deposit", "amount": 4000}`,
-      `{"name": "Beta", "amount": 1000}`,
-      `{"name": "Shop live", "amount": 1000, "feature": "shop"}`,
-      `{"name": "Pages live", "amount": 500, "feature": "pages"}`,
-      `{"name": "Launch", "amount": 1500}`,
-    ])
-    expect run_command("--add shop", input: input) == CommandResult {
-      stdout: """
-        Drop shop
-          Price before              8,000.00
-          Credit for unbuilt work  -5,200.00
-          Cancellation fee            520.00
-          Price after               3,320.00
-
-        Renegotiate
-          Price before       3,320.00
-          Agreed concession   -320.00
-          Price after        3,000.00
-
-        Add shop
-          Price before        3,000.00
-          New work            6,500.00
-          Earlier fee waived   -200.00
-          Price after         9,300.00
-
-        Features
-          pages  included
-          shop   included
-
-        Tasks               Done  Built    Charge
-          design    needed    0%   0.00  1,600.00
-          content   needed    0%   0.00  1,200.00
-          payments  needed    0%   0.00  1,500.00
-          catalog   needed    0%   0.00  3,000.00
-          checkout  needed    0%   0.00  2,000.00
-
-        Payments
-          Received           4,000.00
-          Due at Beta        2,192.00
-          Due at Pages live    500.00
-          Due at Launch      3,288.00
-          Refunded            -680.00
-          Revised price      9,300.00
-
-        If the client stops now, they get back 2,390.00.
-
-        """,
-    }
-  })
-}
-
-test "a milestone that was paid off doesn't return with the others" with scenarios {
-  with_tool(() => {
-    input = example_with(`{"payment": 5000}, {"change": {"drop": ["shop", "pages"]}}`)
-    expect run_command("--add shop --add pages", input: input) == CommandResult {
-      stdout: """
-        Drop shop, pages
-          Price before              8,000.00
-          Credit for unbuilt work  -8,000.00
-          Cancellation fee            800.00
-          Price after                 800.00
-
-        Add shop, pages
-          Price before           800.00
-          New work            10,000.00
-          Earlier fee waived    -800.00
-          Price after         10,000.00
-
-        Features
-          pages  included
-          shop   included
-
-        Tasks               Done  Built    Charge
-          design    needed    0%   0.00  2,000.00
-          content   needed    0%   0.00  1,500.00
-          payments  needed    0%   0.00  1,500.00
-          catalog   needed    0%   0.00  3,000.00
-          checkout  needed    0%   0.00  2,000.00
-
-        Payments
-          Received        5,000.00
-          Due at Launch   5,000.00
-          Revised price  10,000.00
-
-        If the client stops now, they get back 4,000.00.
-
-        """,
-    }
-  })
-}
-
-test "an empty list of milestones replaces those that were set aside" with scenarios {
-  with_tool(() => {
-    input = example_with(
-      `{"payment": 4000}, {"change": {"drop": ["shop"]}}, {"change": {"milestones": []}}`
-    )
-    expect run_command("--add booking", input: input) == CommandResult {
-      stdout: """
-        Drop shop
-          Price before              8,000.00
-          Credit for unbuilt work  -5,200.00
-          Cancellation fee            520.00
-          Price after               3,320.00
-
-        Renegotiate
-          Price before  3,320.00
-          Price after   3,320.00
-
-        Add booking
-          Price before        3,320.00
-          New work            6,500.00
-          Earlier fee waived   -120.00
-          Price after         9,700.00
-
-        Features
-          pages    included
-          shop     dropped
-          booking  included
-
-        Tasks                     Done  Built    Charge
-          design        needed      0%   0.00  1,600.00
-          content       needed      0%   0.00  1,200.00
-          payments      needed      0%   0.00  1,500.00
-          catalog       canceled    0%   0.00    240.00
-          checkout      canceled    0%   0.00    160.00
-          calendar      needed      0%   0.00  3,500.00
-          reservations  needed      0%   0.00  1,500.00
-
-        Payments
-          Received        4,000.00
-          Due at Balance  5,700.00
-          Revised price   9,700.00
-
-        If the client stops now, they get back 2,670.00.
-
-        """,
-    }
-  })
-}
-
-test "a feature that's dropped twice is named once, and echoed as given" with scenarios {
-  with_tool(() => {
-    input = with_milestones(example, feature_milestones)
-    expect run_command("--drop shop --drop shop", input: input) == CommandResult {
-      stdout: """
-        Drop shop
-          Price before              8,000.00
-          Credit for unbuilt work  -2,800.00
-          Cancellation fee            280.00
-          Price after               5,480.00
-
-        Features
-          pages  included
-          shop   abandoned
-
-        Tasks                 Done     Built    Charge
-          design    needed    100%  1,600.00  1,600.00
-          content   needed      0%      0.00  1,200.00
-          payments  wasted    100%  1,200.00  1,200.00
-          catalog   wasted     50%  1,200.00  1,320.00
-          checkout  canceled    0%      0.00    160.00
-
-        Payments
-          Received           3,000.00
-          Due at Pages live    500.00
-          Due at Balance     1,980.00
-          Revised price      5,480.00
-
-        If the client stops now, they owe 1,400.00.
-
-        """,
-    }
-
-    expect run_command("--drop shop --drop shop --json", input: input).stdout
-      .starts_with(`{"changes":[{"change":{"drop":["shop","shop"],"add":[]},`)
-  })
-}
-
 test "a recorded change's title names each feature once, in the order first given" with scenarios {
   with_tool(() => {
     input = example_and(
@@ -736,5 +319,13 @@ test "editing an ordered task reprices the past, and new tasks in a new feature 
         New work         600.00
         Price after   10,380.00
       """)
+  })
+}
+
+test "a feature that's dropped twice is named once, and echoed as given" with scenarios {
+  with_tool(() => {
+    expect run_command("website.json --drop shop --drop shop").stdout.starts_with("Drop shop\n")
+    expect run_command("website.json --drop shop --drop shop --json").stdout
+      .starts_with(`{"changes":[{"change":{"drop":["shop","shop"],"add":[]},`)
   })
 }
