@@ -35,6 +35,12 @@ pub fn Example.with_task(take self, task: Str) -> Example {
   self
 }
 
+pub fn Example.with_first_task(take self, task: Str) -> Example {
+  tasks = [parsed(task)] + list_in(@without_events, "tasks")
+  expect @without_events.put("tasks", :list(tasks))
+  self
+}
+
 pub fn Example.with_feature(take self, feature: Str) -> Example {
   expect @without_events.push_at(["features"], parsed(feature))
   self
