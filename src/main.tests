@@ -1,5 +1,6 @@
 // The command's options and input. The tests in command/ check what it answers.
 import server/scenarios { CommandResult, run_command }
+import ./command/helpers { recorded }
 import ./example { example }
 
 const website: Str = embed "../examples/website.json"
@@ -22,8 +23,8 @@ fn run(arguments: Str, input: Str = "") -> CommandResult {
 test "a swap is priced the same as a quote and as history" with scenarios {
   expect run("project.json --drop shop --add booking") == CommandResult { stdout: swapped }
 
-  recorded = example().then(`{"change": {"drop": ["shop"], "add": ["booking"]}}`)
-  expect run("", input: recorded.source()) == CommandResult { stdout: swapped }
+  agreed = example().then(`{"change": {"drop": ["shop"], "add": ["booking"]}}`)
+  expect run("", input: agreed.source()) == CommandResult { stdout: swapped }
 }
 
 test "repeated options quote one change" with scenarios {
@@ -45,6 +46,12 @@ test "a second price is a wrong option, even if it's the same" with scenarios {
   second = each("--price 7500", "--price 7000", "--drop shop --price=5000")
   result = run("project.json --price 7000 {second}")
   expect result.exit_code == 2 and result.stdout == "" and result.stderr.contains("--price")
+}
+
+test "a second --json changes nothing, and an empty change is listed" with scenarios {
+  input = example().then(`{"change": {}}`).source()
+  expect run("--json --json", input: input)
+    == CommandResult { stdout: recorded("empty-change.json") }
 }
 
 test "a file that can't be read exits with 2" with scenarios {
