@@ -2,18 +2,18 @@
 import cli
 import io
 import system
+import ./money { NonNegativeMoney }
 import ./project { Change }
 import ./project_file { History }
 import ./report
-import ./schedule { Due }
 
 // Reprices a fixed-price project. Reads its JSON from FILE, or from standard input.
 data Options {
   file: cli.File?,
-  drop: List<Text>,  // quote a change that drops this feature
-  add: List<Text>,   // quote a change that adds this feature
-  price: Due?,       // quote a change with this agreed price for the whole project
-  json: Bool,        // print JSON
+  drop: List<Text>,          // quote a change that drops this feature
+  add: List<Text>,           // quote a change that adds this feature
+  price: NonNegativeMoney?,  // quote a change with this agreed price for the whole project
+  json: Bool,                // print JSON
 }
 
 Options is cli.Cli {

@@ -6,6 +6,9 @@ pub type Money = Decimal(2)
 // A Money holds about 92 times this much, which leaves room to add up a project's figures.
 pub const max_amount: Money = 1_000_000_000_000_000
 
+// A revised price or a part of one. New work can take that above `max_amount`.
+pub type NonNegativeMoney = Money where it >= 0
+
 // A price or a payment that comes from outside.
 pub type Amount = Money where 0 <= it <= max_amount
 

@@ -5,10 +5,10 @@ import ./ledger {
   list_price_of,
 }
 import ./line { is_fair_report }
-import ./money { Amount, Money, Percent, max_amount }
+import ./money { Amount, Money, NonNegativeMoney, Percent, max_amount }
 import ./plan { Plan }
 import ./schedule {
-  Due, Milestone, Schedule, is_paid_in_order, is_spread_over, not_for, raises_no_feature_milestone,
+  Milestone, Schedule, is_paid_in_order, is_spread_over, not_for, raises_no_feature_milestone,
   total,
 }
 
@@ -24,8 +24,10 @@ pub data Agreement {
 pub data Change {
   drop: List<Text> = [],
   add: List<Text> = [],
-  price: Due? = none,  // The whole project's price after the change, in place of the quote.
-  milestones: List<Milestone>? = none,  // These replace all of the unpaid ones.
+  // The whole project's price after the change, in place of the quote.
+  price: NonNegativeMoney? = none,
+  // These replace all of the unpaid ones.
+  milestones: List<Milestone>? = none,
 }
 
 pub type ProjectError =

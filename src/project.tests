@@ -103,7 +103,7 @@ test "a feature's milestone goes with it, even after a payment and another chang
 
 fn charges(project: Project) -> List<Money> { project.ledger.lines.map(line => line.charge(10)) }
 
-fn swap_at(price: Due) -> Change { Change { drop: ["shop"], add: ["booking"], price } }
+fn swap_at(price: NonNegativeMoney) -> Change { Change { drop: ["shop"], add: ["booking"], price } }
 
 test "a concession comes off the ordered work, then the fees, then the other work" {
   (price, expected) = each(
@@ -119,7 +119,7 @@ test "a concession comes off the ordered work, then the fees, then the other wor
 }
 
 test "a price above the quote or below what's built is refused, and changes nothing" {
-  price: Due = each(0, 3999.99, 9780.01, Money.units(Int.max_value()))
+  price: NonNegativeMoney = each(0, 3999.99, 9780.01, Money.units(Int.max_value()))
   var project = halfway_website()
   expect project.rescope(swap_at(price)) fails PriceOutOfRange { built: 4000, quote: 9780 }
   expect charges(project) == charges(halfway_website())

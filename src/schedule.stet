@@ -1,10 +1,8 @@
 // What has been paid, and the milestones at which the rest falls due.
-import ./money { Amount, Money, is_fair_share, max_amount, split }
-
-pub type Due = Money where it >= 0
+import ./money { Amount, Money, NonNegativeMoney, is_fair_share, max_amount, split }
 
 // A payment that's still to come. If it names a feature, it goes when that feature is dropped.
-pub data Milestone { name: Text, amount: Due, feature: Text? = none }
+pub data Milestone { name: Text, amount: NonNegativeMoney, feature: Text? = none }
 
 pub type ScheduleError =
   | wrong_total(Money)
@@ -24,9 +22,9 @@ pub ScheduleError is Shown {
 }
 
 pub type Schedule {
-  pub readonly price: Due,
+  pub readonly price: NonNegativeMoney,
   pub readonly paid: Amount = 0,
-  pub readonly refunded: Due = 0,
+  pub readonly refunded: NonNegativeMoney = 0,
   pub readonly milestones: List<Milestone>,
 
   // The milestones that were unpaid when a change left nothing owed, at their amounts before it.
@@ -125,7 +123,7 @@ pub fn Schedule.new(price: Amount, take milestones: List<Milestone>) -> Schedule
 }
 
 // This counts down, since the milestones come from outside and their sum could overflow.
-fn add_up_to(amount: Due, milestones: [Milestone]) -> Bool {
+fn add_up_to(amount: NonNegativeMoney, milestones: [Milestone]) -> Bool {
   claim result == (total(milestones) == amount)
 
   var left: Money = amount
@@ -198,7 +196,7 @@ pub fn Schedule.refund(edit self, amount: Amount) {
 
 // Spreads what's owed at the new price over the milestones that remain. One that names a feature
 // may fall, but never rises. If nothing is owed, they're set aside until something is.
-pub fn Schedule.reprice(edit self, price: Due, dropped_features: Set<Text>) {
+pub fn Schedule.reprice(edit self, price: NonNegativeMoney, dropped_features: Set<Text>) {
   spec kept = not_for(dropped_features, (old self).unpaid())
 
   claim @price == price and @paid == old @paid and @refunded == old @refunded
@@ -218,7 +216,7 @@ pub fn Schedule.reprice(edit self, price: Due, dropped_features: Set<Text>) {
 }
 
 // Fails unless these milestones add up to what would be owed at this price.
-pub fn Schedule.check_total(self, price: Due, milestones: [Milestone]) {
+pub fn Schedule.check_total(self, price: NonNegativeMoney, milestones: [Milestone]) {
   claim succeeds == (total(milestones) == max(price - (@paid - @refunded), 0))
 
   owed = max(@balance_at(price), 0)
@@ -226,7 +224,7 @@ pub fn Schedule.check_total(self, price: Due, milestones: [Milestone]) {
 }
 
 // Sets a new price, with these milestones in place of all that are unpaid or set aside.
-pub fn Schedule.replace(edit self, price: Due, milestones: [Milestone]) {
+pub fn Schedule.replace(edit self, price: NonNegativeMoney, milestones: [Milestone]) {
   proved require total(milestones) == max(price - (@paid - @refunded), 0)
   claim @price == price and @paid == old @paid and @refunded == old @refunded
   claim @milestones == milestones.filter(milestone => milestone.amount > 0)
@@ -238,7 +236,7 @@ pub fn Schedule.replace(edit self, price: Due, milestones: [Milestone]) {
 }
 
 // Lowers the milestones in proportion, until they add up to what's owed.
-fn lowered_to(owed: Due, milestones: [Milestone]) -> List<Milestone> {
+fn lowered_to(owed: NonNegativeMoney, milestones: [Milestone]) -> List<Milestone> {
   proved require owed <= total(milestones)
   claim total(result) == owed
   claim is_spread_over(milestones, result) and result.all(milestone => milestone.amount > 0)
@@ -257,7 +255,7 @@ fn lowered_to(owed: Due, milestones: [Milestone]) -> List<Milestone> {
 
 // Shares an extra amount among the milestones that name no feature, in proportion. If there are
 // none, it's due in a new one.
-fn raised_by(extra: Due, milestones: [Milestone]) -> List<Milestone> {
+fn raised_by(extra: NonNegativeMoney, milestones: [Milestone]) -> List<Milestone> {
   proved require extra > 0, milestones.all(milestone => milestone.amount > 0)
   claim total(result) == total(milestones) + extra
   claim is_spread_over(milestones, result) and result.all(milestone => milestone.amount > 0)

@@ -13,7 +13,7 @@ fn Schedule.summary(self) -> Text {
 }
 
 test "the milestones have to add up to the price" {
-  amount: Due = each(0, 9.99, 10.01, Money.units(Int.max_value()))
+  amount: NonNegativeMoney = each(0, 9.99, 10.01, Money.units(Int.max_value()))
   expect Schedule(10, [Milestone { name: "All", amount }]) fails ScheduleError.wrong_total(10)
 }
 
