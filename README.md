@@ -157,9 +157,8 @@ fn main() {
 
 That prints `5000.00, or 600.00 to stop`.
 
-Bill from the statement's `milestones`. Once `statement.has_ended()`, the project's own `schedule`
-still holds the milestones that would return with a new feature, and not the closing payment. While
-nothing is owed, they're in `schedule.set_aside`.
+Bill from the statement's `milestones`, and not from the project's `schedule.unpaid`. That also holds
+the milestones that are set aside, and those that `Closing` stands in for.
 
 ## What's proved, and what's tested
 

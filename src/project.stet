@@ -8,7 +8,7 @@ import ./line { is_fair_report }
 import ./money { Amount, Money, NonNegativeMoney, Percent, max_amount }
 import ./plan { Plan }
 import ./schedule {
-  Milestone, Schedule, is_paid_in_order, is_spread_over, not_for, raises_no_feature_milestone,
+  Milestone, Schedule, is_fair_repricing, is_paid_in_order, not_for, raises_no_feature_milestone,
   total,
 }
 
@@ -80,17 +80,17 @@ pub type Project {
   claim @stages.size > 0 and @stages[@stages.size - 1].has_feature == @has_feature
 
   // No payment is ever due, or set aside, for a feature that has gone.
-  claim every milestone in @schedule.unpaid() {
+  claim every milestone in @schedule.unpaid {
     if milestone.feature is some(name) { includes(@plan, @has_feature, name) }
   }
 
   // Only a change's own milestones can raise what's due at a milestone that names a feature.
   claim every pub method except [rescope] {
-    raises_no_feature_milestone((old @schedule).unpaid(), @schedule.unpaid())
+    raises_no_feature_milestone(old @schedule.unpaid, @schedule.unpaid)
   }
 
   // Only a change can alter the milestones that are set aside.
-  claim every pub method except [rescope] { @schedule.set_aside == old @schedule.set_aside }
+  claim every pub method except [rescope] { @schedule.set_aside() == (old @schedule).set_aside() }
 
   // The ledger prices the plan's tasks, and no call changes the plan, the terms or the bid's rate.
   claim every task, line in @ledger.lines { line.list_price == @plan.tasks[task].list_price }
@@ -213,9 +213,8 @@ pub fn Project.new(take plan: Plan, agreement: Agreement) -> Project {
   }
 
   claim if succeeds { result.schedule.paid == 0 and result.schedule.refunded == 0 }
-  claim if succeeds { result.schedule.set_aside.is_empty() }
   claim if succeeds {
-    result.schedule.milestones == agreement.milestones.filter(milestone => milestone.amount > 0)
+    result.schedule.unpaid == agreement.milestones.filter(milestone => milestone.amount > 0)
   }
 
   var has_feature = List.filled(plan.features.size, false)
@@ -318,7 +317,7 @@ pub fn Project.record_payment(edit self, amount: Amount) {
   claim succeeds == (old @schedule.paid + amount <= max_amount)
   claim identical(self, Project { ..old self, schedule: @schedule })
   claim @schedule.refunded == old @schedule.refunded
-  claim is_paid_in_order(old @schedule.milestones, @schedule.milestones)
+  claim is_paid_in_order((old @schedule).due(), @schedule.due())
 
   @schedule.pay(amount)
 }
@@ -330,7 +329,7 @@ pub fn Project.record_refund(edit self, amount: Amount) {
   claim @price() == (old self).price()
   claim succeeds == (amount == 0 or @schedule.paid - old @schedule.refunded - amount >= @price())
   claim identical(self, Project { ..old self, schedule: @schedule })
-  claim @schedule.paid == old @schedule.paid and @schedule.milestones == old @schedule.milestones
+  claim @schedule.paid == old @schedule.paid and @schedule.due() == (old @schedule).due()
 
   @schedule.refund(amount)
 }
@@ -358,7 +357,7 @@ spec fn Project.can_agree(self, change: Change, has_feature: [Bool], quote: Mone
       price = if change.price is some(agreed) { Money(agreed) } else { quote }
       are_for_included(milestones, @plan, has_feature)
         and has_feature.has(true)
-        and total(milestones) == max(price - @schedule.paid + @schedule.refunded, 0)
+        and total(milestones) == @schedule.owed_at(price)
     }
 }
 
@@ -405,7 +404,7 @@ fn Project.check_agreed(self, change: Change, has_feature: [Bool], scope: [Bool]
 pub fn Project.rescope(edit self, change: Change) -> Repricing {
   spec features = (old self).features_after(change)
   spec quote = (old @ledger).quote((old @plan).tasks_needed(features))
-  spec remaining = not_for(Set.of(change.drop), (old @schedule).unpaid())
+  spec remaining = not_for(Set.of(change.drop), old @schedule.unpaid)
 
   claim if fails { identical(self, old self) }
 
@@ -448,23 +447,14 @@ pub fn Project.rescope(edit self, change: Change) -> Repricing {
   claim @schedule.paid == old @schedule.paid and @schedule.refunded == old @schedule.refunded
   claim if succeeds {
     if change.milestones is some(milestones) {
-      @schedule.milestones == milestones.filter(milestone => milestone.amount > 0)
-        and @schedule.set_aside.is_empty()
+      @schedule.unpaid == milestones.filter(milestone => milestone.amount > 0)
     } else {
-      is_spread_over(remaining, @schedule.milestones)
+      is_fair_repricing(remaining, @schedule.unpaid, @schedule.owed())
     }
   }
 
   claim if change.milestones is none {
-    raises_no_feature_milestone((old @schedule).unpaid(), @schedule.unpaid())
-  }
-
-  // A change that leaves nothing owed loses no unpaid milestone, unless it drops that milestone's
-  // feature or gives its own.
-  claim if succeeds
-      and change.milestones is none
-      and @price() <= @schedule.paid - @schedule.refunded {
-    @schedule.set_aside == remaining
+    raises_no_feature_milestone(old @schedule.unpaid, @schedule.unpaid)
   }
 
   claim if change.add.is_empty() { @price() <= (old self).price() }

@@ -16,7 +16,7 @@ test "swapping a half-built shop for a booking page isn't an even trade" {
   }
 
   expect project.price() == 9780
-  expect project.schedule.milestones.map(milestone => milestone.amount) == [2712, 4068]
+  expect project.schedule.due().map(milestone => milestone.amount) == [2712, 4068]
 
   // That's 4,000 built, and a tenth of the 8,300 that isn't, less the deposit.
   expect project.due_on_stopping() == 1830
@@ -92,13 +92,13 @@ test "a feature's milestone goes with it, even after a payment and another chang
   var project = Project(website_plan(), agreement)
   project.record_payment(3500)
   _ = project.rescope(Change { add: ["booking"] })
-  expect project.schedule.milestones == [
+  expect project.schedule.due() == [
     Milestone { name: "Beta", amount: 1500, feature: "shop" },
     Milestone { name: "Launch", amount: 8000 },
   ]
 
   _ = project.rescope(Change { drop: ["shop"] })
-  expect project.schedule.milestones == [Milestone { name: "Launch", amount: 5900 }]
+  expect project.schedule.due() == [Milestone { name: "Launch", amount: 5900 }]
 }
 
 fn charges(project: Project) -> List<Money> { project.ledger.lines.map(line => line.charge(10)) }
@@ -158,11 +158,11 @@ test "a change's milestones replace the unpaid ones, and are then like any other
     ],
   })
 
-  expect project.schedule.milestones.map(due => due.name) == ["Start", "Booking live", "Shop live"]
+  expect project.schedule.due().map(due => due.name) == ["Start", "Booking live", "Shop live"]
 
   project.record_payment(1000)
   _ = project.rescope(Change { drop: ["booking"] })
-  expect project.schedule.milestones == [
+  expect project.schedule.due() == [
     Milestone { name: "Shop live", amount: 4000, feature: "shop" },
     Milestone { name: "Balance", amount: 500 },
   ]
@@ -209,5 +209,5 @@ test "milestones add up to 0 if a refund is due" {
   }) fails ScheduleError.not_what_is_owed(0)
 
   _ = project.rescope(Change { price: 4500, milestones: [] })
-  expect project.schedule.milestones.is_empty() and project.schedule.refund_due() == 500
+  expect project.schedule.due().is_empty() and project.schedule.refund_due() == 500
 }

@@ -25,16 +25,14 @@ pub type Schedule {
   pub readonly price: NonNegativeMoney,
   pub readonly paid: Amount = 0,
   pub readonly refunded: NonNegativeMoney = 0,
-  pub readonly milestones: List<Milestone>,
 
-  // The milestones that were unpaid when a change left nothing owed, at their amounts before it.
-  pub readonly set_aside: List<Milestone> = [],
+  // While money is owed, these are due and add up to it. While nothing is, they're set aside, at
+  // the amounts that they had before the change that left nothing owed.
+  pub readonly unpaid: List<Milestone>,
 }
   claim @refunded <= @paid
-  claim total(@milestones) == max(@price - (@paid - @refunded), 0)
-  claim every milestone in @milestones { milestone.amount > 0 }
-  claim every milestone in @set_aside { milestone.amount > 0 }
-  claim @milestones.is_empty() or @set_aside.is_empty()
+  claim if @price > @paid - @refunded { total(@unpaid) == @price - (@paid - @refunded) }
+  claim every milestone in @unpaid { milestone.amount > 0 }
 
 pub spec fn total(milestones: [Milestone]) -> Money {
   milestones.sum(milestone => Money(milestone.amount))
@@ -53,19 +51,33 @@ pub spec fn is_paid_in_order(before: [Milestone], after: [Milestone]) -> Bool {
   }
 }
 
-// If no more is owed than before, whether each milestone is an old one, with its proportion to
-// within a cent. Otherwise, whether all that's extra is due at milestones that name no feature.
-pub spec fn is_spread_over(before: [Milestone], after: [Milestone]) -> Bool {
-  if total(after) <= total(before) {
-    every milestone in after { is_share_of(before, total(after), milestone) }
+// Whether the unpaid milestones are what they should be after a change that leaves this much owed.
+// If that's nothing, none is lost or altered, since they're only set aside.
+pub spec fn is_fair_repricing(before: [Milestone], after: [Milestone], owed: Money) -> Bool {
+  if owed == 0 {
+    after == before
+  } else if owed <= total(before) {
+    is_fair_lowering(before, after)
   } else {
-    is_rest_spread_over(before, after)
+    is_fair_raising(before, after)
+  }
+}
+
+// Whether each milestone is an old one, with its proportion of the new total to within a cent.
+spec fn is_fair_lowering(before: [Milestone], after: [Milestone]) -> Bool {
+  every milestone in after { is_share_of(before, total(after), milestone) }
+}
+
+spec fn is_share_of(before: [Milestone], owed: Money, milestone: Milestone) -> Bool {
+  any was in before {
+    is_same_milestone(milestone, was)
+      and is_fair_share(milestone.amount, owed, was.amount, total(before))
   }
 }
 
 // Whether the milestones that name a feature keep their amounts, and each of the others has its
 // proportion of the rest to within a cent. If there are no others, the rest is a last "Balance".
-spec fn is_rest_spread_over(before: [Milestone], after: [Milestone]) -> Bool {
+spec fn is_fair_raising(before: [Milestone], after: [Milestone]) -> Bool {
   others = before.sum(was => if was.feature is none { Money(was.amount) } else { 0 })
   rest = total(after) - (total(before) - others)
   after.size == before.size + (if others == 0 { 1 } else { 0 }) and every i, milestone in after {
@@ -77,13 +89,6 @@ spec fn is_rest_spread_over(before: [Milestone], after: [Milestone]) -> Bool {
     } else {
       milestone == before[i]
     }
-  }
-}
-
-spec fn is_share_of(before: [Milestone], owed: Money, milestone: Milestone) -> Bool {
-  any was in before {
-    is_same_milestone(milestone, was)
-      and is_fair_share(milestone.amount, owed, was.amount, total(before))
   }
 }
 
@@ -109,17 +114,14 @@ pub spec fn not_for(features: Set<Text>, milestones: [Milestone]) -> [Milestone]
 
 pub fn Schedule.new(price: Amount, take milestones: List<Milestone>) -> Schedule {
   claim succeeds == (total(old milestones) == price)
+  claim if succeeds { result.price == price and result.paid == 0 }
   claim if succeeds {
-    result.price == price and result.paid == 0 and result.set_aside.is_empty()
-  }
-
-  claim if succeeds {
-    result.milestones == (old milestones).filter(milestone => milestone.amount > 0)
+    result.unpaid == (old milestones).filter(milestone => milestone.amount > 0)
   }
 
   if not add_up_to(price, milestones) { fail ScheduleError.wrong_total(price) }
   milestones.retain(milestone => milestone.amount > 0)
-  Schedule { price, milestones }
+  Schedule { price, unpaid: milestones }
 }
 
 // This counts down, since the milestones come from outside and their sum could overflow.
@@ -135,21 +137,37 @@ fn add_up_to(amount: NonNegativeMoney, milestones: [Milestone]) -> Bool {
   left == 0
 }
 
-// The milestones that are due or, while nothing is owed, those that are set aside.
-pub fn Schedule.unpaid(self) -> [Milestone] {
-  claim result == @milestones + @set_aside
-
-  if @set_aside.is_empty() { @milestones } else { @set_aside }
-}
-
 // What the client would have to pay to settle at this price. It's negative if they've paid more.
 pub fn Schedule.balance_at(self, price: Money) -> Money { price - (@paid - @refunded) }
 
+// What would be left to pay at this price, which is 0 if a refund would be due.
+pub fn Schedule.owed_at(self, price: Money) -> NonNegativeMoney {
+  claim result == max(price - (@paid - @refunded), 0)
+
+  max(@balance_at(price), 0)
+}
+
+pub fn Schedule.owed(self) -> NonNegativeMoney { @owed_at(@price) }
+
+// The milestones at which what's owed falls due.
+pub fn Schedule.due(self) -> [Milestone] {
+  claim total(result) == @owed()
+
+  if @owed() > 0 { @unpaid } else { [] }
+}
+
+// The milestones that return when a change leaves money owed again.
+pub fn Schedule.set_aside(self) -> [Milestone] {
+  claim @due() + result == @unpaid
+
+  if @owed() > 0 { [] } else { @unpaid }
+}
+
 // What the developer has to give back, even if the project is finished as it now stands.
 pub fn Schedule.refund_due(self) -> Money {
-  claim @paid + total(@milestones) - @refunded - result == @price
+  claim @paid + total(@due()) - @refunded - result == @price
   claim 0 <= result <= @paid - @refunded
-  claim result == 0 or total(@milestones) == 0
+  claim result == 0 or total(@due()) == 0
 
   max(-@balance_at(@price), 0)
 }
@@ -157,12 +175,14 @@ pub fn Schedule.refund_due(self) -> Money {
 // A payment settles the earliest milestones first. Whatever is left over is due back as a refund.
 pub fn Schedule.pay(edit self, amount: Amount) {
   claim fails == (old @paid + amount > max_amount)
-  claim is_paid_in_order(old @milestones, @milestones)
+  claim is_paid_in_order((old self).due(), @due())
   claim if fails { identical(self, old self) } else { @paid == old @paid + amount }
-  claim @price == old @price and @refunded == old @refunded and @set_aside == old @set_aside
+  claim @price == old @price and @refunded == old @refunded
+  claim @set_aside() == (old self).set_aside()
 
-  @paid = Amount.of(@paid + amount) else fail ScheduleError.too_much_paid
-  @milestones = unpaid_after(amount, @milestones)
+  paid = Amount.of(@paid + amount) else fail ScheduleError.too_much_paid
+  if @owed() > 0 { @unpaid = unpaid_after(amount, @unpaid) }
+  @paid = paid
 }
 
 fn unpaid_after(payment: Amount, milestones: [Milestone]) -> List<Milestone> {
@@ -188,7 +208,7 @@ pub fn Schedule.refund(edit self, amount: Amount) {
   claim fails == (amount > (old self).refund_due())
   claim if fails { identical(self, old self) } else { @refunded == old @refunded + amount }
   claim @price == old @price and @paid == old @paid
-  claim @milestones == old @milestones and @set_aside == old @set_aside
+  claim @unpaid == old @unpaid and @owed() == (old self).owed()
 
   if amount > @refund_due() { fail ScheduleError.refund_not_due(@refund_due()) }
   @refunded += amount
@@ -197,41 +217,44 @@ pub fn Schedule.refund(edit self, amount: Amount) {
 // Spreads what's owed at the new price over the milestones that remain. One that names a feature
 // may fall, but never rises. If nothing is owed, they're set aside until something is.
 pub fn Schedule.reprice(edit self, price: NonNegativeMoney, dropped_features: Set<Text>) {
-  spec kept = not_for(dropped_features, (old self).unpaid())
+  spec kept = not_for(dropped_features, old @unpaid)
 
   claim @price == price and @paid == old @paid and @refunded == old @refunded
-  claim is_spread_over(kept, @milestones)
-  claim if price <= @paid - @refunded { @set_aside == kept }
-  claim raises_no_feature_milestone((old self).unpaid(), @unpaid())
+  claim is_fair_repricing(kept, @unpaid, @owed())
+  claim raises_no_feature_milestone(old @unpaid, @unpaid)
 
-  owed = max(@balance_at(price), 0)
-  remaining = @unpaid().filter(milestone => {
+  owed = @owed_at(price)
+  remaining = @unpaid.filter(milestone => {
     not (milestone.feature is some(name) and dropped_features.has(name))
   })
 
   extra = owed - remaining.sum(milestone => Money(milestone.amount))
-  @milestones = if extra > 0 { raised_by(extra, remaining) } else { lowered_to(owed, remaining) }
-  @set_aside = if owed == 0 { remaining } else { [] }
+  @unpaid = if owed == 0 {
+    remaining
+  } else if extra <= 0 {
+    lowered_to(owed, remaining)
+  } else {
+    raised_by(extra, remaining)
+  }
+
   @price = price
 }
 
 // Fails unless these milestones add up to what would be owed at this price.
 pub fn Schedule.check_total(self, price: NonNegativeMoney, milestones: [Milestone]) {
-  claim succeeds == (total(milestones) == max(price - (@paid - @refunded), 0))
+  claim succeeds == (total(milestones) == @owed_at(price))
 
-  owed = max(@balance_at(price), 0)
+  owed = @owed_at(price)
   if not add_up_to(owed, milestones) { fail ScheduleError.not_what_is_owed(owed) }
 }
 
-// Sets a new price, with these milestones in place of all that are unpaid or set aside.
+// Sets a new price, with these milestones in place of the unpaid ones, even if those are set aside.
 pub fn Schedule.replace(edit self, price: NonNegativeMoney, milestones: [Milestone]) {
-  proved require total(milestones) == max(price - (@paid - @refunded), 0)
+  proved require total(milestones) == @owed_at(price)
   claim @price == price and @paid == old @paid and @refunded == old @refunded
-  claim @milestones == milestones.filter(milestone => milestone.amount > 0)
-  claim @set_aside.is_empty()
+  claim @unpaid == milestones.filter(milestone => milestone.amount > 0)
 
-  @milestones = milestones.filter(milestone => milestone.amount > 0)
-  @set_aside = []
+  @unpaid = milestones.filter(milestone => milestone.amount > 0)
   @price = price
 }
 
@@ -239,7 +262,7 @@ pub fn Schedule.replace(edit self, price: NonNegativeMoney, milestones: [Milesto
 fn lowered_to(owed: NonNegativeMoney, milestones: [Milestone]) -> List<Milestone> {
   proved require owed <= total(milestones)
   claim total(result) == owed
-  claim is_spread_over(milestones, result) and result.all(milestone => milestone.amount > 0)
+  claim is_fair_lowering(milestones, result) and result.all(milestone => milestone.amount > 0)
   claim raises_no_feature_milestone(milestones, result)
 
   weights = milestones.map(milestone => Money(milestone.amount))
@@ -258,7 +281,7 @@ fn lowered_to(owed: NonNegativeMoney, milestones: [Milestone]) -> List<Milestone
 fn raised_by(extra: NonNegativeMoney, milestones: [Milestone]) -> List<Milestone> {
   proved require extra > 0, milestones.all(milestone => milestone.amount > 0)
   claim total(result) == total(milestones) + extra
-  claim is_spread_over(milestones, result) and result.all(milestone => milestone.amount > 0)
+  claim is_fair_raising(milestones, result) and result.all(milestone => milestone.amount > 0)
   claim raises_no_feature_milestone(milestones, result)
 
   weights = milestones.map(milestone => {

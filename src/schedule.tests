@@ -9,7 +9,7 @@ fn three_milestones() -> Schedule {
 }
 
 fn Schedule.summary(self) -> Text {
-  @milestones.map(milestone => "{milestone.name} {milestone.amount}").join(", ")
+  @due().map(milestone => "{milestone.name} {milestone.amount}").join(", ")
 }
 
 test "the milestones have to add up to the price" {
@@ -69,7 +69,7 @@ test "what was paid above the price is refunded, and no more" {
   var schedule = three_milestones()
   schedule.pay(600)
   schedule.reprice(500, Set())
-  expect schedule.milestones.is_empty() and schedule.refund_due() == 100
+  expect schedule.due().is_empty() and schedule.refund_due() == 100
 
   expect schedule.refund(100.01) fails ScheduleError.refund_not_due(100)
   schedule.refund(100)
@@ -126,9 +126,9 @@ test "a time with nothing owed makes no difference to the milestones that follow
   var paused = copy direct
   paused.go_through(:change(100))
   for interlude in interludes { paused.go_through(interlude) }
-  expect paused.milestones.is_empty()
+  expect paused.due().is_empty()
 
   direct.reprice(direct.paid + Money.units(owed_cents), Set())
   paused.reprice(paused.paid - paused.refunded + Money.units(owed_cents), Set())
-  expect paused.milestones == direct.milestones
+  expect paused.due() == direct.due()
 }

@@ -99,7 +99,7 @@ pub fn Statement.new(project: Project) -> Statement {
     == result.revised_price
   claim result.has_ended() == not project.has_feature.has(true)
   claim if project.has_feature.has(true) {
-    result.milestones == project.schedule.milestones
+    result.milestones == project.schedule.due()
   } else {
     is_closing(result.milestones, result.revised_price - result.paid + result.refunded)
   }
@@ -133,8 +133,8 @@ pub fn Statement.new(project: Project) -> Statement {
 // With no feature left, no milestone will be reached. The schedule still keeps them, since the
 // client may come back.
 fn milestones_due(project: Project) -> List<Milestone> {
-  if project.has_feature.has(true) { return project.schedule.milestones }
-  owed = project.schedule.balance_at(project.price())
+  if project.has_feature.has(true) { return project.schedule.due() }
+  owed = project.schedule.owed()
   if owed > 0 { [Milestone { name: "Closing", amount: owed }] } else { [] }
 }
 
