@@ -185,8 +185,8 @@ fn Model.shown_milestones(self) -> List<ModelMilestone> {
 fn Model.feature_status(self, feature: Int) -> FeatureStatus {
   if @has_feature[feature] { return :included }
   for i in 0..task_count {
-    is_lost = @bid.feature_needs(feature, i) and @task_status(i) is :wasted
-    if is_lost and @tasks[i].rose_during.has(feature) { return :abandoned }
+    is_wasted = @bid.feature_needs(feature, i) and @task_status(i) is :wasted
+    if is_wasted and @tasks[i].rose_during.has(feature) { return :abandoned }
   }
 
   :dropped

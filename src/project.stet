@@ -11,6 +11,7 @@ import ./schedule {
   Milestone, Schedule, is_fair_repricing, is_paid_in_order, not_for, raises_no_feature_milestone,
   total,
 }
+import ./work_log { WorkLog }
 
 // The original bid. Its price may be below its tasks' list prices, or above them.
 pub data Agreement {
@@ -49,25 +50,14 @@ pub ProjectError is Shown {
   }
 }
 
-// The time from the bid or a change up to the next change, and the work that was done in it.
-data Stage {
-  has_feature: List<Bool>,
-  tasks_begun: List<Size> = [],
-  tasks_advanced: List<Size> = [],  // A task is listed each time that its percentage goes up.
-}
-
 pub type Project {
   pub readonly plan: Plan,
   pub readonly has_feature: List<Bool>,  // Which of the plan's features are in the project now.
-  pub readonly had_feature: List<Bool>,  // Which have ever been.
   pub readonly ledger: Ledger,
   pub readonly schedule: Schedule,
-  stages: List<Stage>,
+  pub readonly work_log: WorkLog,
 }
-  claim @has_feature.size == @plan.features.size and @had_feature.size == @plan.features.size
-  claim every feature, is_included in @has_feature {
-    if is_included { @had_feature[feature] }
-  }
+  claim @has_feature.size == @plan.features.size
 
   // Every task that a remaining feature needs is being charged for, and no other is.
   claim @plan.covers(@ledger.scope(), @has_feature)
@@ -77,7 +67,6 @@ pub type Project {
 
   claim if not @has_feature.has(true) { not @ledger.scope().has(true) }
   claim @schedule.price == @ledger.total()
-  claim @stages.size > 0 and @stages[@stages.size - 1].has_feature == @has_feature
 
   // No payment is ever due, or set aside, for a feature that has gone.
   claim every milestone in @schedule.unpaid {
@@ -101,10 +90,10 @@ pub type Project {
       and @ledger.bid == old @ledger.bid
   }
 
-  // A feature that has been in the project is never forgotten.
+  // A feature is remembered exactly when it has been in the project.
   claim every pub method {
-    every feature, was_included in old @had_feature {
-      if was_included { @had_feature[feature] }
+    every feature, is_included in @has_feature {
+      @ever_included(feature) == ((old self).ever_included(feature) or is_included)
     }
   }
 
@@ -132,20 +121,14 @@ pub type Project {
     }
   }
 
+// Whether this feature is in the project now, or ever has been.
+pub spec fn Project.ever_included(self, feature: Int) -> Bool {
+  @has_feature.get(feature) == true or @work_log.had(feature)
+}
+
 // Whether this task's percentage has gone up at some time when this feature was in the project.
-pub spec fn Project.rose_during(self, task: Int, feature: Int) -> Bool {
-  any stage in @stages { stage.saw_rise(task, feature) }
-}
-
-spec fn Stage.saw_rise(self, task: Int, feature: Int) -> Bool {
-  @has_feature.get(feature) == true and any advanced in @tasks_advanced { advanced == task }
-}
-
-// Whether a task that's wasted now was worked on while this feature was in the project.
-pub spec fn Project.saw_wasted_work(self, feature: Int) -> Bool {
-  any task, line in @ledger.lines {
-    not line.is_in_scope() and line.percent_done > 0 and @rose_during(task, feature)
-  }
+spec fn Project.rose_during(self, task: Int, feature: Int) -> Bool {
+  @work_log.rose_during(task, feature, @has_feature)
 }
 
 // Whether the plan offers a feature with this name.
@@ -205,7 +188,7 @@ pub fn Project.new(take plan: Plan, agreement: Agreement) -> Project {
 
   claim if succeeds { result.ledger.is_bid_for(result.plan.tasks, agreement.price) }
   claim if succeeds {
-    result.has_feature == is_agreed and result.had_feature == is_agreed
+    result.has_feature == is_agreed and every feature: Int { not result.work_log.had(feature) }
   }
 
   claim if succeeds {
@@ -225,8 +208,7 @@ pub fn Project.new(take plan: Plan, agreement: Agreement) -> Project {
 
   ledger = Ledger(plan.tasks, plan.tasks_needed(has_feature), agreement.price, agreement.terms)
   schedule = Schedule(agreement.price, agreement.milestones)
-  stages = [Stage { has_feature }]
-  Project { plan, has_feature, had_feature: has_feature, ledger, schedule, stages }
+  Project { plan, has_feature, ledger, schedule, work_log: WorkLog() }
 }
 
 // The revised price, which is what the project costs in all if it's finished as it now stands.
@@ -238,42 +220,6 @@ pub fn Project.due_on_stopping(self) -> Money {
   claim if not @has_feature.has(true) { result == @schedule.balance_at(@price()) }
 
   @schedule.balance_at(@ledger.stop_price())
-}
-
-// A flag for each task, which is set if it's part of the project, though all of the features that
-// needed it when it was begun have gone.
-pub fn Project.reusable_tasks(self) -> List<Bool> {
-  var is_reusable = List.filled(@ledger.lines.size, false)
-  for stage in @stages {
-    if stage.tasks_begun.is_empty() { continue }
-    remains = List.filled_by(@has_feature.size, i => stage.has_feature[i] and @has_feature[i])
-    is_still_needed = @plan.tasks_needed(remains)
-    for task in stage.tasks_begun {
-      is_reusable[task] = @ledger.lines[task].is_in_scope() and not is_still_needed[task]
-    }
-  }
-
-  is_reusable
-}
-
-// A flag for each feature, which is set if it needs a task that's wasted now, and that task's
-// percentage went up while the feature was in the project.
-pub fn Project.features_with_lost_work(self) -> List<Bool> {
-  claim result.size == @has_feature.size
-  claim every feature, is_flagged in result {
-    if is_flagged { @saw_wasted_work(feature) }
-  }
-
-  var has_lost_work = List.filled(@has_feature.size, false)
-  for stage in @stages {
-    lost = stage.tasks_advanced.filter(task => @ledger.lines[task].is_wasted())
-    if lost.is_empty() { continue }
-    for feature, needs_lost_task in @plan.features_needing(lost) {
-      if needs_lost_task and stage.has_feature[feature] { has_lost_work[feature] = true }
-    }
-  }
-
-  has_lost_work
 }
 
 // Records how much of a task is done in all.
@@ -289,7 +235,7 @@ pub fn Project.record_progress(edit self, task: Str, percent_done: Percent) {
   }
 
   // It changes the task that it names, and nothing else.
-  claim identical(self, Project { ..old self, ledger: @ledger, stages: @stages })
+  claim identical(self, Project { ..old self, ledger: @ledger, work_log: @work_log })
   claim every i, line in @ledger.lines {
     if succeeds and @plan.tasks[i].name == task {
       line.percent_done == percent_done and is_fair_report((old @ledger.lines)[i], line)
@@ -303,9 +249,7 @@ pub fn Project.record_progress(edit self, task: Str, percent_done: Percent) {
   if percent_done == line.percent_done { return }
   if not line.is_in_scope() { fail ProjectError.task_not_needed(task) }
   if percent_done < line.percent_done { fail ProjectError.progress_undone(task, line.percent_done) }
-  edit stage = @stages[@stages.size - 1]
-  if line.percent_done == 0 { stage.tasks_begun.push(number) }
-  stage.tasks_advanced.push(number)
+  @work_log.record_rise(number, is_first: line.percent_done == 0)
   @ledger.advance(number, percent_done)
 }
 
@@ -411,13 +355,7 @@ pub fn Project.rescope(edit self, change: Change) -> Repricing {
   // It's accepted exactly when it's valid, and then it drops and adds just what it names.
   claim succeeds
     == ((old self).can_drop_and_add(change) and (old self).can_agree(change, features, quote))
-  claim if succeeds {
-    every i, feature in @plan.features {
-      is_added = change.add.has(feature.name)
-      @has_feature[i] == (is_added or ((old @has_feature)[i] and not change.drop.has(feature.name)))
-        and @had_feature[i] == (is_added or (old @had_feature)[i])
-    }
-  }
+  claim if succeeds { @has_feature == features }
 
   claim if succeeds {
     result.old_price == (old self).price() and result.new_price() == @price()
@@ -490,8 +428,6 @@ pub fn Project.rescope(edit self, change: Change) -> Repricing {
     none => @schedule.reprice(repricing.new_price(), Set.of(change.drop))
   }
 
-  @had_feature = List.filled_by(is_wanted.size, i => @had_feature[i] or is_wanted[i])
-  @stages.push(Stage { has_feature: is_wanted })
-  @has_feature = is_wanted
+  @work_log.end_stage(replace(edit @has_feature, is_wanted))
   repricing
 }

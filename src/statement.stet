@@ -55,7 +55,7 @@ spec fn is_closing(milestones: [Milestone], owed: Money) -> Bool {
 spec fn lists_features(entries: [FeatureEntry], project: Project, count: Int) -> Bool {
   entries.map(entry => (entry.name, entry.status is :included))
     == range_list(0, count)
-      .filter(i => project.had_feature[i])
+      .filter(i => project.ever_included(i))
       .map(i => (project.plan.features[i].name, project.has_feature[i]))
 }
 
@@ -64,7 +64,7 @@ spec fn blames_fairly(entries: [FeatureEntry], project: Project) -> Bool {
   every entry in entries {
     if entry.status is :abandoned {
       any i, feature in project.plan.features {
-        feature.name == entry.name and project.saw_wasted_work(i)
+        feature.name == entry.name and project.work_log.saw_wasted_work(i, project.ledger.lines)
       }
     }
   }
@@ -142,23 +142,24 @@ fn feature_entries(project: Project) -> List<FeatureEntry> {
   claim lists_features(result, project, project.plan.features.size)
   claim blames_fairly(result, project)
 
-  has_lost_work = project.features_with_lost_work()
+  is_listed = project.work_log.features_ever_included(project.has_feature)
+  has_wasted_work = project.work_log.features_with_wasted_work(project.plan, project.ledger.lines)
   var entries = List<FeatureEntry>()
   for i, feature in project.plan.features {
     invariant lists_features(entries, project, i)
     invariant blames_fairly(entries, project)
 
-    if not project.had_feature[i] { continue }
+    if not is_listed[i] { continue }
     entries.push(FeatureEntry {
       name: feature.name,
-      status: feature_status(project.has_feature[i], has_lost_work[i]),
+      status: feature_status(project.has_feature[i], has_wasted_work[i]),
     })
   }
 
   entries
 }
 
-table feature_status(is_included: Bool, has_lost_work: Bool) -> FeatureStatus {
+table feature_status(is_included: Bool, has_wasted_work: Bool) -> FeatureStatus {
   true  | _     => :included
   false | false => :dropped
   false | true  => :abandoned
@@ -169,7 +170,8 @@ fn task_entries(project: Project) -> List<TaskEntry> {
   claim result.sum(task => task.built) == project.ledger.lines.sum(line => Money(line.built))
   claim lists_tasks(result, project, project.plan.tasks.size)
 
-  is_reusable = project.reusable_tasks()
+  is_reusable =
+    project.work_log.reusable_tasks(project.plan, project.ledger.lines, project.has_feature)
   var entries = List<TaskEntry>()
   for i, line in project.ledger.lines {
     invariant lists_tasks(entries, project, i)

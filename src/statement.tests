@@ -131,7 +131,7 @@ test "a feature is abandoned only if one task was needed by it, worked on in its
   expect feature_summary(project) == "pages included, shop abandoned, booking dropped"
 }
 
-test "a feature stops being abandoned when its lost work is put to use" {
+test "a feature stops being abandoned when its wasted work is put to use" {
   var project = Project(website_plan(), website_agreement())
   project.record_progress("payments", 50)
   _ = project.rescope(Change { drop: ["shop"] })
