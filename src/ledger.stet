@@ -3,7 +3,7 @@ import ./concession { Reducible, Tier, concession_shares, is_fair_cut }
 import ./discount {
   DiscountScope, Discounted, Share, allowed_cents, carried_discount, within_limits,
 }
-import ./line { Line, is_cut, is_fair_report }
+import ./line { Effect, Line, is_cut, is_fair_report }
 import ./money { Amount, Money, Percent, is_fair_share, split }
 import ./plan { Task }
 
@@ -173,50 +173,53 @@ pub fn Ledger.advance(edit self, task: Size, percent_done: Percent) {
   @lines[task].advance(percent_done)
 }
 
-// Adds up a figure for each task that a change to this scope cancels.
-spec fn sum_canceled(lines: [Line], is_wanted: [Bool], figure: fn(Line) -> Money) -> Money {
-  range_list(0, min(lines.size, is_wanted.size)).sum(i => {
-    if lines[i].is_in_scope() and not is_wanted[i] { figure(lines[i]) } else { Money(0) }
+// Adds up a figure for each task on which a change to this scope has this effect.
+spec fn sum_where(
+  effect: Effect,
+  lines: [Line],
+  new_scope: [Bool],
+  figure: fn(Line) -> Money,
+) -> Money {
+  range_list(0, min(lines.size, new_scope.size)).sum(i => {
+    if lines[i].effect_of(new_scope[i]) == effect { figure(lines[i]) } else { Money(0) }
   })
 }
 
-// Adds up a figure for each task that a change to this scope orders.
-spec fn sum_ordered(lines: [Line], is_wanted: [Bool], figure: fn(Line) -> Money) -> Money {
-  range_list(0, min(lines.size, is_wanted.size)).sum(i => {
-    if is_wanted[i] and not lines[i].is_in_scope() { figure(lines[i]) } else { Money(0) }
-  })
+// Whether a change to this scope has this effect on no task.
+spec fn never_has(effect: Effect, lines: [Line], new_scope: [Bool]) -> Bool {
+  every i in 0..min(lines.size, new_scope.size) { lines[i].effect_of(new_scope[i]) != effect }
 }
 
 // The discount on the unbuilt work that a change to this scope cancels.
-spec fn discount_given_up(lines: [Line], is_wanted: [Bool]) -> Money {
-  sum_canceled(lines, is_wanted, line => line.unbuilt_discount())
+spec fn discount_given_up(lines: [Line], new_scope: [Bool]) -> Money {
+  sum_where(:cancels, lines, new_scope, line => line.unbuilt_discount())
 }
 
 // The list price of that work.
-spec fn list_price_canceled(lines: [Line], is_wanted: [Bool]) -> Money {
-  sum_canceled(lines, is_wanted, line => line.unbuilt_list_price())
+spec fn list_price_canceled(lines: [Line], new_scope: [Bool]) -> Money {
+  sum_where(:cancels, lines, new_scope, line => line.unbuilt_list_price())
 }
 
 // The discount that the agreement allows on a change to this scope, in cents.
-spec fn Ledger.allowed_discount(self, is_wanted: [Bool]) -> Int {
+spec fn Ledger.allowed_discount(self, new_scope: [Bool]) -> Int {
   allowed_cents(
     @terms.discount_covers,
     @bid,
-    list_price_canceled(@lines, is_wanted).units,
-    discount_given_up(@lines, is_wanted).units,
-    sum_ordered(@lines, is_wanted, line => line.unbuilt_list_price()).units,
+    list_price_canceled(@lines, new_scope).units,
+    discount_given_up(@lines, new_scope).units,
+    sum_where(:orders, @lines, new_scope, line => line.unbuilt_list_price()).units,
   )
 }
 
 // The unbuilt work that a change to this scope would cancel.
-fn Ledger.canceled_work(self, is_wanted: [Bool]) -> Discounted {
-  require is_wanted.size == @lines.size
-  claim result.discount == discount_given_up(@lines, is_wanted)
-  claim result.list_price == list_price_canceled(@lines, is_wanted)
+fn Ledger.canceled_work(self, new_scope: [Bool]) -> Discounted {
+  require new_scope.size == @lines.size
+  claim result.discount == discount_given_up(@lines, new_scope)
+  claim result.list_price == list_price_canceled(@lines, new_scope)
 
   var list_price: Money = 0, discount: Money = 0
   for i, line in @lines {
-    if is_wanted[i] or not line.is_in_scope() { continue }
+    if line.effect_of(new_scope[i]) is not :cancels { continue }
     list_price += line.unbuilt_list_price()
     discount += line.unbuilt_discount()
   }
@@ -225,62 +228,62 @@ fn Ledger.canceled_work(self, is_wanted: [Bool]) -> Discounted {
 }
 
 // The list price of each task's unbuilt work, or 0 if a change to this scope wouldn't order it.
-fn Ledger.ordered_list_prices(self, is_wanted: [Bool]) -> List<Money> {
-  require is_wanted.size == @lines.size
+fn Ledger.ordered_list_prices(self, new_scope: [Bool]) -> List<Money> {
+  require new_scope.size == @lines.size
 
   List.filled_by(@lines.size, i => {
-    if is_wanted[i] and not @lines[i].is_in_scope() { @lines[i].unbuilt_list_price() } else { 0 }
+    if @lines[i].effect_of(new_scope[i]) is :orders { @lines[i].unbuilt_list_price() } else { 0 }
   })
 }
 
 // Each task's share of the discount that a change to this scope would carry over.
-fn Ledger.discount_shares(self, is_wanted: [Bool]) -> List<Money> {
-  require is_wanted.size == @lines.size
+fn Ledger.discount_shares(self, new_scope: [Bool]) -> List<Money> {
+  require new_scope.size == @lines.size
   claim result.size == @lines.size and result.all(share => share >= 0)
   claim if @terms.discount_covers is :bid_only { result.sum() == 0 }
-  claim if @terms.discount_covers is :swaps { result.sum() <= discount_given_up(@lines, is_wanted) }
-  claim result.sum().units == @allowed_discount(is_wanted)
+  claim if @terms.discount_covers is :swaps { result.sum() <= discount_given_up(@lines, new_scope) }
+  claim result.sum().units == @allowed_discount(new_scope)
   claim every i, share in result {
     share
-      <= if is_wanted[i] and not @lines[i].is_in_scope() {
+      <= if @lines[i].effect_of(new_scope[i]) is :orders {
         @lines[i].unbuilt_list_price()
       } else {
         0
       }
   }
 
-  weights = @ordered_list_prices(is_wanted)
-  canceled = @canceled_work(is_wanted)
+  weights = @ordered_list_prices(new_scope)
+  canceled = @canceled_work(new_scope)
   split(carried_discount(@terms.discount_covers, @bid, canceled, weights.sum()), weights)
 }
 
 // What comes off each task's quote. Canceled work can only go back down to its old price.
-fn Ledger.discounts(self, is_wanted: [Bool]) -> List<Money> {
-  require is_wanted.size == @lines.size
-  claim result.size == @lines.size and result.sum().units <= @allowed_discount(is_wanted)
+fn Ledger.discounts(self, new_scope: [Bool]) -> List<Money> {
+  require new_scope.size == @lines.size
+  claim result.size == @lines.size and result.sum().units <= @allowed_discount(new_scope)
   claim every i, line in @lines {
     0
       <= result[i]
-      <= if is_wanted[i] and not line.is_in_scope() { line.unbuilt_discount() } else { 0 }
+      <= if line.effect_of(new_scope[i]) is :orders { line.unbuilt_discount() } else { 0 }
   }
 
-  claim result.sum().units == @allowed_discount(is_wanted)
-    or (brings_back(@lines, is_wanted) and every i, line in @lines {
-      if is_wanted[i] and line.standing is :canceled { result[i] == line.unbuilt_discount() }
+  claim result.sum().units == @allowed_discount(new_scope)
+    or (brings_back(@lines, new_scope) and every i, line in @lines {
+      if new_scope[i] and line.standing is :canceled { result[i] == line.unbuilt_discount() }
     })
 
-  within_limits(@limited_shares(is_wanted))
+  within_limits(@limited_shares(new_scope))
 }
 
 // Each task's share of the discount, with the most that can come off its quote.
-fn Ledger.limited_shares(self, is_wanted: [Bool]) -> List<Share> {
-  require is_wanted.size == @lines.size
+fn Ledger.limited_shares(self, new_scope: [Bool]) -> List<Share> {
+  require new_scope.size == @lines.size
 
-  amounts = @discount_shares(is_wanted)
+  amounts = @discount_shares(new_scope)
   List.filled_by(@lines.size, i => Share {
     amount: amounts[i],
     limit: @lines[i].unbuilt_discount(),
-    is_returning: is_wanted[i] and @lines[i].standing is :canceled,
+    is_returning: new_scope[i] and @lines[i].standing is :canceled,
   })
 }
 
@@ -288,7 +291,7 @@ fn Ledger.limited_shares(self, is_wanted: [Bool]) -> List<Share> {
 // comes into the project gets a new standard price. A task is unordered for just as long as it
 // stays out.
 pub spec fn is_fair_change(before: Line, after: Line) -> Bool {
-  is_ordered = after.is_in_scope() and not before.is_in_scope()
+  is_ordered = before.effect_of(after.is_in_scope()) is :orders
   after.list_price == before.list_price
     and after.minimum_fee == before.minimum_fee
     and after.percent_done == before.percent_done
@@ -303,7 +306,7 @@ pub spec fn is_fair_change(before: Line, after: Line) -> Bool {
 // Whether a change left a task as it was quoted. Work that's ordered has its standard price, and
 // other work keeps the concessions that it had.
 pub spec fn is_as_quoted(before: Line, after: Line) -> Bool {
-  if after.is_in_scope() and not before.is_in_scope() {
+  if before.effect_of(after.is_in_scope()) is :orders {
     after.unbuilt == after.standard_unbuilt
   } else {
     after.unbuilt == before.unbuilt and after.reduced_fee == before.reduced_fee
@@ -313,7 +316,7 @@ pub spec fn is_as_quoted(before: Line, after: Line) -> Bool {
 // How far below its quote a change priced the work that it brought into the project.
 spec fn discount_granted(before: [Line], after: [Line]) -> Money {
   range_list(0, min(before.size, after.size)).sum(i => {
-    is_ordered = after[i].is_in_scope() and not before[i].is_in_scope()
+    is_ordered = before[i].effect_of(after[i].is_in_scope()) is :orders
     if is_ordered { before[i].quote() - after[i].standard_unbuilt } else { Money(0) }
   })
 }
@@ -335,31 +338,32 @@ spec fn has_old_prices(before: [Line], after: [Line]) -> Bool {
   }
 }
 
-spec fn brings_back(lines: [Line], is_wanted: [Bool]) -> Bool {
-  any i in 0..min(lines.size, is_wanted.size) { is_wanted[i] and lines[i].standing is :canceled }
+spec fn brings_back(lines: [Line], new_scope: [Bool]) -> Bool {
+  any i in 0..min(lines.size, new_scope.size) { new_scope[i] and lines[i].standing is :canceled }
 }
 
 // Whether the credit, the fees and the new work are the totals for a change to this scope.
 pub spec fn Repricing.itemizes(
   self,
   lines: [Line],
-  is_wanted: [Bool],
+  new_scope: [Bool],
   fee_percent: Percent,
 ) -> Bool {
-  @credit == sum_canceled(lines, is_wanted, line => Money(line.unbuilt))
+  @credit == sum_where(:cancels, lines, new_scope, line => Money(line.unbuilt))
     and @cancellation_fee
-      == sum_canceled(lines, is_wanted, line => line.cancellation_fee(fee_percent))
-    and @new_work == sum_ordered(lines, is_wanted, line => line.quote())
-    and @fee_waived == sum_ordered(lines, is_wanted, line => line.cancellation_fee(fee_percent))
+      == sum_where(:cancels, lines, new_scope, line => line.cancellation_fee(fee_percent))
+    and @new_work == sum_where(:orders, lines, new_scope, line => line.quote())
+    and @fee_waived
+      == sum_where(:orders, lines, new_scope, line => line.cancellation_fee(fee_percent))
 }
 
-// Changes the scope to the tasks that are flagged in `is_wanted`.
-pub fn Ledger.rescope(edit self, is_wanted: [Bool]) -> Repricing {
-  require is_wanted.size == @lines.size
-  spec is_only_dropping = every i, line in old @lines { line.is_in_scope() or not is_wanted[i] }
-  spec is_only_adding = every i, line in old @lines { is_wanted[i] or not line.is_in_scope() }
+// Changes the scope to the tasks that are flagged in `new_scope`.
+pub fn Ledger.rescope(edit self, new_scope: [Bool]) -> Repricing {
+  require new_scope.size == @lines.size
+  spec is_only_dropping = never_has(:orders, old @lines, new_scope)
+  spec is_only_adding = never_has(:cancels, old @lines, new_scope)
 
-  claim @scope() == is_wanted and @terms == old @terms
+  claim @scope() == new_scope and @terms == old @terms
   claim every i, line in @lines {
     is_fair_change((old @lines)[i], line) and is_as_quoted((old @lines)[i], line)
   }
@@ -368,24 +372,24 @@ pub fn Ledger.rescope(edit self, is_wanted: [Bool]) -> Repricing {
   claim result.old_price == (old self).total() and result.new_price() == @total()
   claim if is_only_dropping { @total() <= (old self).total() }
   claim if is_only_adding { @total() >= (old self).total() }
-  claim if not is_wanted.has(true) { @total().units == (old self).cents_to_stop() }
+  claim if not new_scope.has(true) { @total().units == (old self).cents_to_stop() }
   claim result.discount == discount_granted(old @lines, @lines)
-  claim result.discount == (old self).discounts(is_wanted).sum()
+  claim result.discount == (old self).discounts(new_scope).sum()
   claim every i, line in old @lines {
-    if is_wanted[i] and not line.is_in_scope() {
-      @lines[i].standard_unbuilt == line.quote() - (old self).discounts(is_wanted)[i]
+    if line.effect_of(new_scope[i]) is :orders {
+      @lines[i].standard_unbuilt == line.quote() - (old self).discounts(new_scope)[i]
     }
   }
 
   claim is_agreed_discount(old self, self)
-  claim result.itemizes(old @lines, is_wanted, @terms.cancellation_fee_percent)
+  claim result.itemizes(old @lines, new_scope, @terms.cancellation_fee_percent)
   claim if @terms.discount_covers is :bid_only { result.discount == 0 }
   claim if @terms.discount_covers is :swaps {
-    result.discount <= discount_given_up(old @lines, is_wanted)
+    result.discount <= discount_given_up(old @lines, new_scope)
   }
 
   fee_percent = @terms.cancellation_fee_percent
-  discounts = @discounts(is_wanted)
+  discounts = @discounts(new_scope)
   var repricing = Repricing { old_price: @price() }
   for i in 0..@lines.size {
     invariant repricing.new_price() == @lines.sum(line => line.charge(fee_percent))
@@ -393,24 +397,24 @@ pub fn Ledger.rescope(edit self, is_wanted: [Bool]) -> Repricing {
     invariant if is_only_adding { repricing.new_price() >= repricing.old_price }
     invariant every j in i..@lines.size { identical(@lines[j], (old @lines)[j]) }
     invariant every j in 0..i {
-      @lines[j].is_in_scope() == is_wanted[j]
+      @lines[j].is_in_scope() == new_scope[j]
         and is_fair_change((old @lines)[j], @lines[j])
         and is_as_quoted((old @lines)[j], @lines[j])
     }
 
-    invariant repricing.itemizes(old @lines, is_wanted[..i], fee_percent)
+    invariant repricing.itemizes(old @lines, new_scope[..i], fee_percent)
     invariant repricing.discount == discount_granted((old @lines)[..i], @lines)
     invariant repricing.discount == discounts[..i].sum() and repricing.concession == 0
     invariant every j in 0..i {
-      if is_wanted[j] and not (old @lines)[j].is_in_scope() {
+      if (old @lines)[j].effect_of(new_scope[j]) is :orders {
         @lines[j].standard_unbuilt == (old @lines)[j].quote() - discounts[j]
       }
     }
 
     spec so_far = repricing
     spec lines_so_far = @lines
-    rescope_line(edit @lines[i], is_wanted[i], discounts[i], fee_percent, edit repricing)
-    proof itemizes_one_more(so_far, repricing, old @lines, is_wanted, i, fee_percent)
+    rescope_line(edit @lines[i], new_scope[i], discounts[i], fee_percent, edit repricing)
+    proof itemizes_one_more(so_far, repricing, old @lines, new_scope, i, fee_percent)
     proof grants_one_more(old @lines, lines_so_far, @lines, i)
   }
 
@@ -422,11 +426,11 @@ spec fn adds_figures(
   before: Repricing,
   after: Repricing,
   line: Line,
-  is_wanted: Bool,
+  will_be_in_scope: Bool,
   fee_percent: Percent,
 ) -> Bool {
-  is_canceled = line.is_in_scope() and not is_wanted
-  is_ordered = is_wanted and not line.is_in_scope()
+  is_canceled = line.effect_of(will_be_in_scope) is :cancels
+  is_ordered = line.effect_of(will_be_in_scope) is :orders
   fee = line.cancellation_fee(fee_percent)
   after.old_price == before.old_price
     and after.concession == before.concession
@@ -439,76 +443,79 @@ spec fn adds_figures(
 // Changes one task's place in the scope, and adds its figures to the repricing.
 fn rescope_line(
   edit line: Line,
-  is_wanted: Bool,
+  will_be_in_scope: Bool,
   discount: Money,
   fee_percent: Percent,
   edit repricing: Repricing,
 ) {
   proved require discount >= 0
-  spec is_ordered = is_wanted and not (old line).is_in_scope()
+  spec is_ordered = (old line).effect_of(will_be_in_scope) is :orders
 
-  claim line.is_in_scope() == is_wanted and is_fair_change(old line, line)
+  claim line.is_in_scope() == will_be_in_scope and is_fair_change(old line, line)
   claim is_as_quoted(old line, line)
-  claim adds_figures(old repricing, repricing, old line, is_wanted, fee_percent)
+  claim adds_figures(old repricing, repricing, old line, will_be_in_scope, fee_percent)
   claim repricing.discount - old repricing.discount
     == if is_ordered { (old line).quote() - line.unbuilt } else { 0 }
   claim repricing.discount - old repricing.discount
     == if is_ordered { min(discount, (old line).unbuilt_discount()) } else { 0 }
 
-  if line.is_in_scope() and not is_wanted {
-    repricing.credit += line.unbuilt
-    repricing.cancellation_fee += line.cancellation_fee(fee_percent)
-    line.cancel()
-  } else if is_wanted and not line.is_in_scope() {
-    repricing.fee_waived += line.cancellation_fee(fee_percent)
-    quote = line.quote()
-    line.order(discount)
-    repricing.new_work += quote
-    repricing.discount += quote - line.unbuilt
+  match line.effect_of(will_be_in_scope) {
+    :cancels => {
+      repricing.credit += line.unbuilt
+      repricing.cancellation_fee += line.cancellation_fee(fee_percent)
+      line.cancel()
+    }
+    :orders => {
+      repricing.fee_waived += line.cancellation_fee(fee_percent)
+      quote = line.quote()
+      line.order(discount)
+      repricing.new_work += quote
+      repricing.discount += quote - line.unbuilt
+    }
+    :keeps | :leaves_out => {}
   }
 }
 
-table tier_of(was_in_scope: Bool, is_in_scope: Bool) -> Tier {
-  false | true  => :ordered_work
-  _     | false => :fees
-  true  | true  => :other_work
+table tier_of(effect: Effect) -> Tier {
+  :orders                 => :ordered_work
+  :cancels or :leaves_out => :fees
+  :keeps                  => :other_work
 }
 
 // What the project would cost after a change to this scope, if no price is agreed for it.
-pub fn Ledger.quote(self, is_wanted: [Bool]) -> Money {
-  require is_wanted.size == @lines.size
-  spec is_only_dropping = every i, line in @lines { line.is_in_scope() or not is_wanted[i] }
-  spec is_only_adding = every i, line in @lines { is_wanted[i] or not line.is_in_scope() }
+pub fn Ledger.quote(self, new_scope: [Bool]) -> Money {
+  require new_scope.size == @lines.size
+  spec is_only_dropping = never_has(:orders, @lines, new_scope)
+  spec is_only_adding = never_has(:cancels, @lines, new_scope)
 
   claim if is_only_dropping { result <= @total() }
   claim if is_only_adding { result >= @total() }
-  claim if not is_wanted.has(true) { result.units == @cents_to_stop() }
+  claim if not new_scope.has(true) { result.units == @cents_to_stop() }
 
   var ledger = copy self
-  ledger.rescope(is_wanted).new_price()
+  ledger.rescope(new_scope).new_price()
 }
 
 // Fails unless this price may be agreed for a change to this scope.
-pub fn Ledger.check_price(self, price: Money, is_wanted: [Bool]) {
-  require is_wanted.size == @lines.size
-  claim succeeds == (@total_built() <= price <= @quote(is_wanted))
+pub fn Ledger.check_price(self, price: Money, new_scope: [Bool]) {
+  require new_scope.size == @lines.size
+  claim succeeds == (@total_built() <= price <= @quote(new_scope))
 
   built = @lines.sum(line => Money(line.built))
-  quote = @quote(is_wanted)
+  quote = @quote(new_scope)
   if price < built or price > quote { fail PriceOutOfRange { built, quote } }
 }
 
 // What a concession could take off a task in a change: its unbuilt price or its fee, as quoted.
 spec fn reducible(before: Line, after: Line, fee_percent: Percent) -> Reducible {
-  if not after.is_in_scope() {
-    return Reducible { tier: :fees, amount: before.cancellation_fee(fee_percent) }
+  match before.effect_of(after.is_in_scope()) {
+    :orders => Reducible { tier: :ordered_work, amount: after.standard_unbuilt }
+    :cancels | :leaves_out => Reducible {
+      tier: :fees,
+      amount: before.cancellation_fee(fee_percent),
+    }
+    :keeps => Reducible { tier: :other_work, amount: before.unbuilt }
   }
-
-  if before.is_in_scope() {
-    return Reducible { tier: :other_work, amount: before.unbuilt }
-  }
-
-  Reducible { tier: :ordered_work, amount: after.standard_unbuilt }
 }
 
 // Whether the lines now charge what was quoted for these tasks, less their cuts of the concession.
@@ -535,34 +542,34 @@ pub spec fn is_fair_concession(before: Ledger, after: Ledger, concession: Money)
 }
 
 // Changes the scope as `rescope` does, and then concedes what the quote is above the agreed price.
-pub fn Ledger.rescope_at(edit self, is_wanted: [Bool], price: Money) -> Repricing {
-  require is_wanted.size == @lines.size
-  proved require @total_built() <= price <= @quote(is_wanted)
-  claim @scope() == is_wanted and @total() == price
+pub fn Ledger.rescope_at(edit self, new_scope: [Bool], price: Money) -> Repricing {
+  require new_scope.size == @lines.size
+  proved require @total_built() <= price <= @quote(new_scope)
+  claim @scope() == new_scope and @total() == price
   claim result.old_price == (old self).total() and result.new_price() == price
-  claim result.concession == (old self).quote(is_wanted) - price
+  claim result.concession == (old self).quote(new_scope) - price
   claim every i, line in @lines { is_fair_change((old @lines)[i], line) }
   claim is_agreed_discount(old self, self)
-  claim result.itemizes(old @lines, is_wanted, @terms.cancellation_fee_percent)
+  claim result.itemizes(old @lines, new_scope, @terms.cancellation_fee_percent)
   claim is_fair_concession(old self, self, result.concession)
   claim @total_conceded() <= (old self).total_conceded() + result.concession
 
-  was_in_scope = @scope()
-  quoted = @rescope(is_wanted)
+  tiers = List.filled_by(@lines.size, i => tier_of(@lines[i].effect_of(new_scope[i])))
+  quoted = @rescope(new_scope)
   concession = quoted.new_price() - price
-  tasks = @reducibles(was_in_scope)
+  tasks = @reducibles(tiers)
   @concede(concession_shares(concession, tasks))
   prove are_fairly_cut(@lines, tasks, concession, @terms.cancellation_fee_percent)
   prove reducibles_in(old @lines, @lines, @terms.cancellation_fee_percent) == tasks
   Repricing { ..quoted, concession }
 }
 
-// What a concession can take off each task, just after a change from the scope `was_in_scope`.
-fn Ledger.reducibles(self, was_in_scope: [Bool]) -> List<Reducible> {
-  require was_in_scope.size == @lines.size
+// What a concession can take off each task.
+fn Ledger.reducibles(self, tiers: [Tier]) -> List<Reducible> {
+  require tiers.size == @lines.size
 
   List.filled_by(@lines.size, i => Reducible {
-    tier: tier_of(was_in_scope[i], @lines[i].is_in_scope()),
+    tier: tiers[i],
     amount: @lines[i].unearned(@terms.cancellation_fee_percent),
   })
 }
@@ -605,17 +612,17 @@ spec fn are_same_but_for_concessions(a: Ledger, b: Ledger) -> Bool {
 pub fn change_ignores_concessions(
   take a: Ledger,
   take b: Ledger,
-  is_wanted: [Bool],
+  new_scope: [Bool],
 ) -> ProofOnly<Bool> {
-  proved require are_same_but_for_concessions(a, b), is_wanted.size == a.lines.size
+  proved require are_same_but_for_concessions(a, b), new_scope.size == a.lines.size
   claim result
 
-  proof discounts_ignore_concessions(a, b, is_wanted)
-  proof quotes_ignore_concessions(a.lines, b.lines, is_wanted)
-  (first, second) = (a.rescope(is_wanted), b.rescope(is_wanted))
+  proof discounts_ignore_concessions(a, b, new_scope)
+  proof quotes_ignore_concessions(a.lines, b.lines, new_scope)
+  (first, second) = (a.rescope(new_scope), b.rescope(new_scope))
   prove first.discount == second.discount
   prove every i, line in a.lines {
-    line.is_in_scope() == is_wanted[i] and b.lines[i].is_in_scope() == is_wanted[i]
+    line.is_in_scope() == new_scope[i] and b.lines[i].is_in_scope() == new_scope[i]
   }
 
   prove every i, line in a.lines { line.standing == b.lines[i].standing }

@@ -6,6 +6,13 @@ pub type Standing =
   | needed     // It's part of the project.
   | canceled   // It was ordered, and nothing needs it now.
 
+// What a change of scope does to a task.
+pub type Effect =
+  | keeps       // It stays in the project.
+  | orders      // It comes into the project, for the first time or again.
+  | cancels     // It leaves the project.
+  | leaves_out  // It stays out of the project.
+
 // A task's agreed price is kept in two parts. Progress moves money from `unbuilt` to `built`, and
 // nothing moves it back, so a change of scope can only ever reprice work that isn't done.
 pub type Line {
@@ -58,6 +65,20 @@ pub fn Line.is_in_scope(self) -> Bool {
   claim result == (@standing is not :unordered | :canceled)
 
   @standing is :needed
+}
+
+// What a change does to this task, given whether it's in the scope after that change.
+pub fn Line.effect_of(self, will_be_in_scope: Bool) -> Effect {
+  // Other claims rely on this function, so it's checked against the task's standing.
+  claim (result is :keeps | :cancels) == (@standing is :needed)
+  claim (result is :keeps | :orders) == will_be_in_scope
+
+  match (@is_in_scope(), will_be_in_scope) {
+    (true, true) => :keeps
+    (false, true) => :orders
+    (true, false) => :cancels
+    (false, false) => :leaves_out
+  }
 }
 
 pub fn Line.is_wasted(self) -> Bool { @standing is :canceled and @percent_done > 0 }

@@ -117,3 +117,13 @@ test "a fee stays below its minimum after a concession, until the task is ordere
   line.cancel()
   expect line.charge(10) == 300
 }
+
+test "a change's effect goes by whether the task is in the project before and after it" {
+  var line = Line.in_bid(1000, 800)
+  expect (line.effect_of(true), line.effect_of(false)) == (:keeps, :cancels)
+
+  line.cancel()
+  for out in [line, Line(1000)] {
+    expect (out.effect_of(true), out.effect_of(false)) == (:orders, :leaves_out)
+  }
+}

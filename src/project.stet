@@ -295,53 +295,54 @@ spec fn Project.features_after(self, change: Change) -> [Bool] {
 
 // Whether any price is from what's built up to the quote, and any milestones are for features that
 // remain, of which there's at least one, and add up to what's owed.
-spec fn Project.can_agree(self, change: Change, has_feature: [Bool], quote: Money) -> Bool {
+spec fn Project.can_agree(self, change: Change, new_features: [Bool], quote: Money) -> Bool {
   (if change.price is some(price) { @ledger.total_built() <= price <= quote })
     and if change.milestones is some(milestones) {
       price = if change.price is some(agreed) { Money(agreed) } else { quote }
-      are_for_included(milestones, @plan, has_feature)
-        and has_feature.has(true)
+      are_for_included(milestones, @plan, new_features)
+        and new_features.has(true)
         and total(milestones) == @schedule.owed_at(price)
     }
 }
 
-// A flag for each feature that would be in the project after this change.
-fn Project.features_wanted(self, change: Change) -> List<Bool> {
+// A flag for each feature that would be in the project after this change. It fails if the change
+// drops or adds one that it can't.
+fn Project.checked_features_after(self, change: Change) -> List<Bool> {
   claim succeeds == @can_drop_and_add(change)
   claim if succeeds { result == @features_after(change) }
 
-  var is_wanted = copy @has_feature
+  var new_features = copy @has_feature
   for name in change.drop {
     feature = @plan.feature_number(name)
     if not @has_feature[feature] { fail ProjectError.feature_not_included(name) }
-    is_wanted[feature] = false
+    new_features[feature] = false
   }
 
   for name in change.add {
     feature = @plan.feature_number(name)
     if @has_feature[feature] { fail ProjectError.feature_already_included(name) }
-    is_wanted[feature] = true
+    new_features[feature] = true
   }
 
   prove every i, feature in @plan.features {
-    is_wanted[i]
+    new_features[i]
       == (change.add.has(feature.name) or (@has_feature[i] and not change.drop.has(feature.name)))
   }
 
-  is_wanted
+  new_features
 }
 
 // Fails if the price or the milestones are wrong, for a change that leaves these features and
 // tasks.
-fn Project.check_agreed(self, change: Change, has_feature: [Bool], scope: [Bool]) {
-  require has_feature.size == @plan.features.size, scope.size == @ledger.lines.size
-  claim succeeds == @can_agree(change, has_feature, @ledger.quote(scope))
+fn Project.check_agreed(self, change: Change, new_features: [Bool], new_scope: [Bool]) {
+  require new_features.size == @plan.features.size, new_scope.size == @ledger.lines.size
+  claim succeeds == @can_agree(change, new_features, @ledger.quote(new_scope))
 
-  if change.price is some(price) { @ledger.check_price(price, scope) }
+  if change.price is some(price) { @ledger.check_price(price, new_scope) }
   milestones = change.milestones else return
-  check_features(milestones, @plan, has_feature)
-  if not has_feature.has(true) { fail ProjectError.no_feature_remains }
-  @schedule.check_total(change.price else @ledger.quote(scope), milestones)
+  check_features(milestones, @plan, new_features)
+  if not new_features.has(true) { fail ProjectError.no_feature_remains }
+  @schedule.check_total(change.price else @ledger.quote(new_scope), milestones)
 }
 
 // Drops and adds features, and reprices the project. To quote a change, make it on a copy.
@@ -405,22 +406,22 @@ pub fn Project.rescope(edit self, change: Change) -> Repricing {
     (@price() + result.concession).units == (old self).ledger.cents_to_stop()
   }
 
-  is_wanted = @features_wanted(change)
+  new_features = @checked_features_after(change)
 
   // A feature that isn't dropped stays, and so may its milestones.
   prove every i, feature in @plan.features {
-    if @has_feature[i] and not change.drop.has(feature.name) { is_wanted[i] }
+    if @has_feature[i] and not change.drop.has(feature.name) { new_features[i] }
   }
 
-  prove if change.add.is_empty() { @plan.covers(@ledger.scope(), is_wanted) }
-  scope = @plan.tasks_needed(is_wanted)
-  prove if change.drop.is_empty() { @plan.covers(scope, @has_feature) }
-  @check_agreed(change, is_wanted, scope)
+  prove if change.add.is_empty() { @plan.covers(@ledger.scope(), new_features) }
+  new_scope = @plan.tasks_needed(new_features)
+  prove if change.drop.is_empty() { @plan.covers(new_scope, @has_feature) }
+  @check_agreed(change, new_features, new_scope)
 
   // Nothing is refused after this.
   repricing = match change.price {
-    some(price) => @ledger.rescope_at(scope, price)
-    none => @ledger.rescope(scope)
+    some(price) => @ledger.rescope_at(new_scope, price)
+    none => @ledger.rescope(new_scope)
   }
 
   match change.milestones {
@@ -428,6 +429,6 @@ pub fn Project.rescope(edit self, change: Change) -> Repricing {
     none => @schedule.reprice(repricing.new_price(), Set.of(change.drop))
   }
 
-  @work_log.end_stage(replace(edit @has_feature, is_wanted))
+  @work_log.end_stage(replace(edit @has_feature, new_features))
   repricing
 }

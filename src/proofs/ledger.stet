@@ -2,59 +2,64 @@
 // that a change ignores concessions.
 part of ledger
 
-proof fn sums_one_more(lines: [Line], is_wanted: [Bool], i: Int, figure: fn(Line) -> Money) {
-  require 0 <= i < lines.size, lines.size == is_wanted.size
-  claim sum_canceled(lines, is_wanted[..i + 1], figure)
-      - sum_canceled(lines, is_wanted[..i], figure)
-    == if lines[i].is_in_scope() and not is_wanted[i] { figure(lines[i]) } else { 0 }
-  claim sum_ordered(lines, is_wanted[..i + 1], figure) - sum_ordered(lines, is_wanted[..i], figure)
-    == if is_wanted[i] and not lines[i].is_in_scope() { figure(lines[i]) } else { 0 }
+proof fn sums_one_more(
+  effect: Effect,
+  lines: [Line],
+  new_scope: [Bool],
+  i: Int,
+  figure: fn(Line) -> Money,
+) {
+  require 0 <= i < lines.size, lines.size == new_scope.size
+  claim sum_where(effect, lines, new_scope[..i + 1], figure)
+      - sum_where(effect, lines, new_scope[..i], figure)
+    == if lines[i].effect_of(new_scope[i]) == effect { figure(lines[i]) } else { 0 }
 }
 
 proof fn itemizes_one_more(
   before: Repricing,
   after: Repricing,
   lines: [Line],
-  is_wanted: [Bool],
+  new_scope: [Bool],
   i: Int,
   fee_percent: Percent,
 ) {
-  require 0 <= i < lines.size, lines.size == is_wanted.size
-  require before.itemizes(lines, is_wanted[..i], fee_percent)
-  require adds_figures(before, after, lines[i], is_wanted[i], fee_percent)
-  claim after.itemizes(lines, is_wanted[..i + 1], fee_percent)
+  require 0 <= i < lines.size, lines.size == new_scope.size
+  require before.itemizes(lines, new_scope[..i], fee_percent)
+  require adds_figures(before, after, lines[i], new_scope[i], fee_percent)
+  claim after.itemizes(lines, new_scope[..i + 1], fee_percent)
 
   // Taking one figure at a time keeps this proof quick.
-  sums_one_more(lines, is_wanted, i, line => Money(line.unbuilt))
-  sums_one_more(lines, is_wanted, i, line => line.cancellation_fee(fee_percent))
-  sums_one_more(lines, is_wanted, i, line => line.quote())
+  sums_one_more(:cancels, lines, new_scope, i, line => Money(line.unbuilt))
+  sums_one_more(:cancels, lines, new_scope, i, line => line.cancellation_fee(fee_percent))
+  sums_one_more(:orders, lines, new_scope, i, line => line.quote())
+  sums_one_more(:orders, lines, new_scope, i, line => line.cancellation_fee(fee_percent))
 }
 
 proof fn grants_one_more(first: [Line], before: [Line], after: [Line], i: Int) {
   require 0 <= i < first.size, before.size == first.size, after.size == first.size
   require every j in 0..i { identical(after[j], before[j]) }
 
-  spec is_ordered = after[i].is_in_scope() and not first[i].is_in_scope()
+  spec is_ordered = first[i].effect_of(after[i].is_in_scope()) is :orders
   claim discount_granted(first[..i + 1], after) - discount_granted(first[..i], before)
     == if is_ordered { first[i].quote() - after[i].standard_unbuilt } else { 0 }
 }
 
-proof fn discounts_ignore_concessions(a: Ledger, b: Ledger, is_wanted: [Bool]) {
-  require are_same_but_for_concessions(a, b), is_wanted.size == a.lines.size
-  claim a.discounts(is_wanted) == b.discounts(is_wanted)
+proof fn discounts_ignore_concessions(a: Ledger, b: Ledger, new_scope: [Bool]) {
+  require are_same_but_for_concessions(a, b), new_scope.size == a.lines.size
+  claim a.discounts(new_scope) == b.discounts(new_scope)
 
-  prove a.canceled_work(is_wanted) == b.canceled_work(is_wanted)
-  prove a.ordered_list_prices(is_wanted) == b.ordered_list_prices(is_wanted)
-  prove a.discount_shares(is_wanted) == b.discount_shares(is_wanted)
-  prove a.limited_shares(is_wanted) == b.limited_shares(is_wanted)
+  prove a.canceled_work(new_scope) == b.canceled_work(new_scope)
+  prove a.ordered_list_prices(new_scope) == b.ordered_list_prices(new_scope)
+  prove a.discount_shares(new_scope) == b.discount_shares(new_scope)
+  prove a.limited_shares(new_scope) == b.limited_shares(new_scope)
 }
 
-proof fn quotes_ignore_concessions(a: [Line], b: [Line], is_wanted: [Bool]) {
-  require a.size == is_wanted.size, b.size == is_wanted.size
+proof fn quotes_ignore_concessions(a: [Line], b: [Line], new_scope: [Bool]) {
+  require a.size == new_scope.size, b.size == new_scope.size
   require every i, line in a {
     line.standing == b[i].standing and line.quote() == b[i].quote()
   }
 
-  claim sum_ordered(a, is_wanted, line => line.quote())
-    == sum_ordered(b, is_wanted, line => line.quote())
+  claim sum_where(:orders, a, new_scope, line => line.quote())
+    == sum_where(:orders, b, new_scope, line => line.quote())
 }
