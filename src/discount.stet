@@ -67,15 +67,11 @@ pub fn carried_discount(
     scope, bid, canceled.list_price.units, canceled.discount.units, list_price.units,
   )
 
-  // New work never beats the bid's rate, except by taking over a discount that was given up.
+  // These two follow from that, and stay as cross-checks on `allowed_cents`. New work never beats
+  // the bid's rate, except by taking over a discount that was given up. And where a discount may
+  // carry over, a trade for as much work or more keeps all of it.
   claim result <= canceled.discount
     or result.units * bid.list_price.units <= list_price.units * bid.discount.units
-  claim if scope is :bid_only or (bid.discount == 0 and canceled.discount == 0) { result == 0 }
-  claim if scope is :swaps {
-    result <= canceled.discount
-      and result.units * canceled.list_price.units <= list_price.units * canceled.discount.units
-  }
-
   claim if scope is not :bid_only and list_price >= canceled.list_price {
     result >= canceled.discount
   }

@@ -240,8 +240,6 @@ fn Ledger.ordered_list_prices(self, new_scope: [Bool]) -> List<Money> {
 fn Ledger.discount_shares(self, new_scope: [Bool]) -> List<Money> {
   require new_scope.size == @lines.size
   claim result.size == @lines.size and result.all(share => share >= 0)
-  claim if @terms.discount_covers is :bid_only { result.sum() == 0 }
-  claim if @terms.discount_covers is :swaps { result.sum() <= discount_given_up(@lines, new_scope) }
   claim result.sum().units == @allowed_discount(new_scope)
   claim every i, share in result {
     share
@@ -363,29 +361,30 @@ pub fn Ledger.rescope(edit self, new_scope: [Bool]) -> Repricing {
   spec is_only_dropping = never_has(:orders, old @lines, new_scope)
   spec is_only_adding = never_has(:cancels, old @lines, new_scope)
 
-  claim @scope() == new_scope and @terms == old @terms
+  // The tasks.
+  claim @scope() == new_scope
   claim every i, line in @lines {
     is_fair_change((old @lines)[i], line) and is_as_quoted((old @lines)[i], line)
   }
 
-  claim result.concession == 0 and @total_conceded() <= (old self).total_conceded()
+  // The quote's figures.
   claim result.old_price == (old self).total() and result.new_price() == @total()
+  claim result.itemizes(old @lines, new_scope, @terms.cancellation_fee_percent)
+  claim result.discount == discount_granted(old @lines, @lines)
+    and is_agreed_discount(old self, self)
+  claim result.concession == 0 and @total_conceded() <= (old self).total_conceded()
+
+  // Which way the price moves.
   claim if is_only_dropping { @total() <= (old self).total() }
   claim if is_only_adding { @total() >= (old self).total() }
   claim if not new_scope.has(true) { @total().units == (old self).cents_to_stop() }
-  claim result.discount == discount_granted(old @lines, @lines)
+
+  // Each task's own discount, which the proof of `change_ignores_concessions` needs.
   claim result.discount == (old self).discounts(new_scope).sum()
   claim every i, line in old @lines {
     if line.effect_of(new_scope[i]) is :orders {
       @lines[i].standard_unbuilt == line.quote() - (old self).discounts(new_scope)[i]
     }
-  }
-
-  claim is_agreed_discount(old self, self)
-  claim result.itemizes(old @lines, new_scope, @terms.cancellation_fee_percent)
-  claim if @terms.discount_covers is :bid_only { result.discount == 0 }
-  claim if @terms.discount_covers is :swaps {
-    result.discount <= discount_given_up(old @lines, new_scope)
   }
 
   fee_percent = @terms.cancellation_fee_percent

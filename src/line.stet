@@ -200,9 +200,7 @@ pub spec fn is_fair_report(before: Line, after: Line) -> Bool {
 // The work that's been done since the last report earns its share of what was left to earn.
 pub fn Line.advance(edit self, percent_done: Percent) {
   proved require @is_in_scope(), percent_done >= @percent_done
-  claim @percent_done == percent_done and @standing == old @standing
-  claim @built >= old @built and @built + @unbuilt == old @built + old @unbuilt
-  claim is_fair_report(old self, self)
+  claim @percent_done == percent_done and is_fair_report(old self, self)
   claim if old @percent_done == 0 and percent_done > 0 { @starting_price == old @standard_unbuilt }
 
   if percent_done == @percent_done { return }

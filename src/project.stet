@@ -349,40 +349,41 @@ fn Project.check_agreed(self, change: Change, new_features: [Bool], new_scope: [
 pub fn Project.rescope(edit self, change: Change) -> Repricing {
   spec features = (old self).features_after(change)
   spec quote = (old @ledger).quote((old @plan).tasks_needed(features))
+  spec old_lines = old @ledger.lines
   spec remaining = not_for(Set.of(change.drop), old @schedule.unpaid)
 
-  claim if fails { identical(self, old self) }
-
-  // It's accepted exactly when it's valid, and then it drops and adds just what it names.
+  // The request. It's accepted exactly when it's valid, and drops and adds just what it names.
   claim succeeds
     == ((old self).can_drop_and_add(change) and (old self).can_agree(change, features, quote))
-  claim if succeeds { @has_feature == features }
+  claim if fails { identical(self, old self) } else { @has_feature == features }
 
-  claim if succeeds {
-    result.old_price == (old self).price() and result.new_price() == @price()
-  }
-
-  claim every task, line in @ledger.lines { is_fair_change((old self).ledger.lines[task], line) }
+  // The tasks. Built work keeps its charge, and ordered work gets the agreed discount.
+  claim every task, line in @ledger.lines { is_fair_change(old_lines[task], line) }
   claim if succeeds { is_agreed_discount(old @ledger, @ledger) }
+
+  // The figures. They're the totals for the tasks, and lead from the old price to the new one.
   claim if succeeds {
-    result.itemizes(old @ledger.lines, @ledger.scope(), @ledger.terms.cancellation_fee_percent)
+    result.itemizes(old_lines, @ledger.scope(), @ledger.terms.cancellation_fee_percent)
+      and result.old_price == (old self).price()
+      and result.new_price() == @price()
   }
 
-  // An agreed price is the revised price, and nothing else concedes anything.
-  claim if succeeds { result.concession == quote - @price() }
-  claim if succeeds and change.price is some(price) {
-    @price() == price and is_fair_concession(old @ledger, @ledger, result.concession)
-  }
-
-  claim if succeeds and change.price is none { result.concession == 0 }
-  claim if change.price is none {
-    every task, line in @ledger.lines { is_as_quoted((old self).ledger.lines[task], line) }
+  // The concession. An agreed price is the revised price, and nothing else concedes anything.
+  claim if succeeds {
+    result.concession == quote - @price()
+      and @ledger.total_conceded() <= (old self).ledger.total_conceded() + result.concession
   }
 
   claim if succeeds {
-    @ledger.total_conceded() <= (old self).ledger.total_conceded() + result.concession
+    if change.price is some(price) {
+      @price() == price and is_fair_concession(old @ledger, @ledger, result.concession)
+    } else {
+      result.concession == 0
+        and every task, line in @ledger.lines { is_as_quoted(old_lines[task], line) }
+    }
   }
 
+  // The payments. The milestones are the change's own, or else those that remain, repriced.
   claim @schedule.paid == old @schedule.paid and @schedule.refunded == old @schedule.refunded
   claim if succeeds {
     if change.milestones is some(milestones) {
@@ -392,10 +393,13 @@ pub fn Project.rescope(edit self, change: Change) -> Repricing {
     }
   }
 
+  // The rest are cross-checks, which rule out a harm even if a rule above is wrong. Only a change's
+  // own milestones can raise one that names a feature.
   claim if change.milestones is none {
     raises_no_feature_milestone(old @schedule.unpaid, @schedule.unpaid)
   }
 
+  // Dropping never raises the price, and adding never lowers it except by a concession.
   claim if change.add.is_empty() { @price() <= (old self).price() }
   claim if succeeds and change.drop.is_empty() {
     @price() + result.concession >= (old self).price()
