@@ -1,5 +1,8 @@
 // How much of the bid's discount carries over to new work.
+import ./line { Line, sum_where }
 import ./money { Money, fraction_of, split }
+
+part proofs/discount
 
 // The work that the agreement lets the discount cover.
 pub type DiscountScope =
@@ -10,26 +13,105 @@ pub type DiscountScope =
 // Some work's list price, and how much was taken off it.
 pub data Discounted { list_price: Money, discount: Money } where 0 <= discount <= list_price
 
-// The discount on other work at the same rate, which stops growing once it has all been used.
-fn Discounted.moved_to(self, list_price: Money) -> Money {
-  require list_price >= 0
+// Returns what a change to this scope takes off each task's quote. The agreement allows a discount
+// for the whole change, which is shared among the ordered work by list price, and then held to each
+// task's limit, since canceled work can only go back down to its old price.
+pub fn task_discounts(
+  lines: [Line],
+  new_scope: [Bool],
+  covers: DiscountScope,
+  bid: Discounted,
+) -> List<Money> {
+  require new_scope.size == lines.size
+  spec allowed = allowed_discount(lines, new_scope, covers, bid)
 
-  if list_price >= @list_price { return @discount }
-  fraction_of(@discount, list_price.units, @list_price.units)
+  claim result.size == lines.size and result.sum().units <= allowed
+  claim every i, line in lines {
+    0
+      <= result[i]
+      <= if line.effect_of(new_scope[i]) is :orders { line.unbuilt_discount() } else { 0 }
+  }
+
+  claim result.sum().units == allowed
+    or (brings_back(lines, new_scope) and every i, line in lines {
+      if new_scope[i] and line.standing is :canceled { result[i] == line.unbuilt_discount() }
+    })
+
+  list_prices = ordered_list_prices(lines, new_scope)
+  discount = carried_discount(covers, bid, canceled_work(lines, new_scope), list_prices.sum())
+  shares = with_limits(split(discount, list_prices), lines, new_scope)
+  prove discount.units == allowed and shares.sum(share => share.amount) == discount
+
+  // Only work that comes back can be offered more than its limit.
+  prove every share in shares { share.is_returning or share.amount <= share.limit }
+
+  within_limits(shares)
 }
 
-// The discount on any amount of other work at the same rate.
-fn Discounted.extended_to(self, list_price: Money) -> Money {
-  require list_price >= 0
+// How far below its quote a change priced the work that it brought into the project.
+pub spec fn discount_granted(before: [Line], after: [Line]) -> Money {
+  range_list(0, min(before.size, after.size)).sum(i => {
+    is_ordered = before[i].effect_of(after[i].is_in_scope()) is :orders
+    if is_ordered { before[i].quote() - after[i].standard_unbuilt } else { Money(0) }
+  })
+}
 
-  if @discount == 0 { return 0 }
-  fraction_of(list_price, @discount.units, @list_price.units)
+// Whether a change gave no more discount than the agreement allows, and kept none of it from the
+// client without cause. The one cause is that canceled work came back, and is all at its old price.
+pub spec fn is_agreed_discount(
+  before: [Line],
+  after: [Line],
+  covers: DiscountScope,
+  bid: Discounted,
+) -> Bool {
+  new_scope = after.map(line => line.is_in_scope())
+  granted = discount_granted(before, after).units
+  allowed = allowed_discount(before, new_scope, covers, bid)
+  granted <= allowed
+    and (granted == allowed or (brings_back(before, new_scope) and has_old_prices(before, after)))
+}
+
+// Whether each task that had been canceled has the standard price that it had before.
+spec fn has_old_prices(before: [Line], after: [Line]) -> Bool {
+  every i in 0..min(before.size, after.size) {
+    if before[i].standing is :canceled { after[i].standard_unbuilt == before[i].standard_unbuilt }
+  }
+}
+
+spec fn brings_back(lines: [Line], new_scope: [Bool]) -> Bool {
+  any i in 0..min(lines.size, new_scope.size) { new_scope[i] and lines[i].standing is :canceled }
+}
+
+// The discount that the agreement allows on a change to this scope, in cents.
+spec fn allowed_discount(
+  lines: [Line],
+  new_scope: [Bool],
+  covers: DiscountScope,
+  bid: Discounted,
+) -> Int {
+  allowed_cents(
+    covers,
+    bid,
+    list_price_canceled(lines, new_scope).units,
+    discount_given_up(lines, new_scope).units,
+    sum_where(:orders, lines, new_scope, line => line.unbuilt_list_price()).units,
+  )
+}
+
+// The discount on the unbuilt work that a change to this scope cancels.
+spec fn discount_given_up(lines: [Line], new_scope: [Bool]) -> Money {
+  sum_where(:cancels, lines, new_scope, line => line.unbuilt_discount())
+}
+
+// The list price of that work.
+spec fn list_price_canceled(lines: [Line], new_scope: [Bool]) -> Money {
+  sum_where(:cancels, lines, new_scope, line => line.unbuilt_list_price())
 }
 
 // The discount that the agreement allows on new work that lists at `new_list`, when it replaces
 // work that listed at `canceled_list` and had `given_up` off. All of these are in cents.
-pub spec fn allowed_cents(
-  scope: DiscountScope,
+spec fn allowed_cents(
+  covers: DiscountScope,
   bid: Discounted,
   canceled_list: Int,
   given_up: Int,
@@ -47,16 +129,57 @@ pub spec fn allowed_cents(
     0
   }
 
-  match scope {
+  match covers {
     :bid_only => 0
     :swaps => swapped
     :all_work => max(at_bid_rate, swapped)
   }
 }
 
+// The unbuilt work that a change to this scope would cancel.
+fn canceled_work(lines: [Line], new_scope: [Bool]) -> Discounted {
+  require new_scope.size == lines.size
+  claim result.discount == discount_given_up(lines, new_scope)
+  claim result.list_price == list_price_canceled(lines, new_scope)
+
+  var list_price: Money = 0, discount: Money = 0
+  for i, line in lines {
+    if line.effect_of(new_scope[i]) is not :cancels { continue }
+    list_price += line.unbuilt_list_price()
+    discount += line.unbuilt_discount()
+  }
+
+  Discounted { list_price, discount }
+}
+
+// The list price of each task's unbuilt work, or 0 if a change to this scope wouldn't order it.
+fn ordered_list_prices(lines: [Line], new_scope: [Bool]) -> List<Money> {
+  require new_scope.size == lines.size
+
+  List.filled_by(lines.size, i => {
+    if lines[i].effect_of(new_scope[i]) is :orders { lines[i].unbuilt_list_price() } else { 0 }
+  })
+}
+
+// The discount on other work at the same rate, which stops growing once it has all been used.
+fn Discounted.moved_to(self, list_price: Money) -> Money {
+  require list_price >= 0
+
+  if list_price >= @list_price { return @discount }
+  fraction_of(@discount, list_price.units, @list_price.units)
+}
+
+// The discount on any amount of other work at the same rate.
+fn Discounted.extended_to(self, list_price: Money) -> Money {
+  require list_price >= 0
+
+  if @discount == 0 { return 0 }
+  fraction_of(list_price, @discount.units, @list_price.units)
+}
+
 // Returns the discount on new work with this list price, which replaces the `canceled` work.
-pub fn carried_discount(
-  scope: DiscountScope,
+fn carried_discount(
+  covers: DiscountScope,
   bid: Discounted,
   canceled: Discounted,
   list_price: Money,
@@ -64,7 +187,7 @@ pub fn carried_discount(
   require list_price >= 0
   claim 0 <= result <= list_price
   claim result.units == allowed_cents(
-    scope, bid, canceled.list_price.units, canceled.discount.units, list_price.units,
+    covers, bid, canceled.list_price.units, canceled.discount.units, list_price.units,
   )
 
   // These two follow from that, and stay as cross-checks on `allowed_cents`. New work never beats
@@ -72,11 +195,11 @@ pub fn carried_discount(
   // carry over, a trade for as much work or more keeps all of it.
   claim result <= canceled.discount
     or result.units * bid.list_price.units <= list_price.units * bid.discount.units
-  claim if scope is not :bid_only and list_price >= canceled.list_price {
+  claim if covers is not :bid_only and list_price >= canceled.list_price {
     result >= canceled.discount
   }
 
-  match scope {
+  match covers {
     :bid_only => 0
     :swaps => canceled.moved_to(list_price)
     // The bid's shares were rounded, so its rate alone could make an even trade cost a cent.
@@ -85,12 +208,23 @@ pub fn carried_discount(
 }
 
 // A task's share of a change's discount, and the most that can come off its price.
-pub data Share { amount: Money, limit: Money, is_returning: Bool } where amount >= 0 and limit >= 0
+data Share { amount: Money, limit: Money, is_returning: Bool } where amount >= 0 and limit >= 0
+
+// Pairs each task's amount with its limit.
+fn with_limits(amounts: [Money], lines: [Line], new_scope: [Bool]) -> List<Share> {
+  require amounts.size == lines.size, new_scope.size == lines.size
+
+  List.filled_by(lines.size, i => Share {
+    amount: amounts[i],
+    limit: lines[i].unbuilt_discount(),
+    is_returning: new_scope[i] and lines[i].standing is :canceled,
+  })
+}
 
 // Holds each share to its limit, and passes what's cut off to canceled work that's returning, in
 // proportion to the room that it has. New tasks get none of that, or a client could make one free
 // by ordering it along with work that can't take a discount.
-pub fn within_limits(shares: [Share]) -> List<Money> {
+fn within_limits(shares: [Share]) -> List<Money> {
   spec offered = shares.sum(share => share.amount)
 
   claim result.size == shares.size and result.sum() <= offered

@@ -1,13 +1,14 @@
 // The charges for all of a project's tasks, and how a change of scope alters them.
 import ./concession { Reducible, Tier, concession_shares, is_fair_cut }
 import ./discount {
-  DiscountScope, Discounted, Share, allowed_cents, carried_discount, within_limits,
+  DiscountScope, Discounted, discount_granted, discounts_go_by_standard_prices,
+  have_same_standard_prices, is_agreed_discount, task_discounts,
 }
-import ./line { Effect, Line, is_cut, is_fair_report }
+import ./line { Effect, Line, is_cut, is_fair_report, sum_where }
 import ./money { Amount, Money, Percent, is_fair_share, split }
 import ./plan { Task }
 
-part proofs/ledger
+part proofs/ledger, proofs/standard_prices
 
 pub data Terms {
   // The share of a canceled task's unbuilt price that the client still pays. A task's own
@@ -173,116 +174,14 @@ pub fn Ledger.advance(edit self, task: Size, percent_done: Percent) {
   @lines[task].advance(percent_done)
 }
 
-// Adds up a figure for each task on which a change to this scope has this effect.
-spec fn sum_where(
-  effect: Effect,
-  lines: [Line],
-  new_scope: [Bool],
-  figure: fn(Line) -> Money,
-) -> Money {
-  range_list(0, min(lines.size, new_scope.size)).sum(i => {
-    if lines[i].effect_of(new_scope[i]) == effect { figure(lines[i]) } else { Money(0) }
-  })
-}
-
 // Whether a change to this scope has this effect on no task.
 spec fn never_has(effect: Effect, lines: [Line], new_scope: [Bool]) -> Bool {
   every i in 0..min(lines.size, new_scope.size) { lines[i].effect_of(new_scope[i]) != effect }
 }
 
-// The discount on the unbuilt work that a change to this scope cancels.
-spec fn discount_given_up(lines: [Line], new_scope: [Bool]) -> Money {
-  sum_where(:cancels, lines, new_scope, line => line.unbuilt_discount())
-}
-
-// The list price of that work.
-spec fn list_price_canceled(lines: [Line], new_scope: [Bool]) -> Money {
-  sum_where(:cancels, lines, new_scope, line => line.unbuilt_list_price())
-}
-
-// The discount that the agreement allows on a change to this scope, in cents.
-spec fn Ledger.allowed_discount(self, new_scope: [Bool]) -> Int {
-  allowed_cents(
-    @terms.discount_covers,
-    @bid,
-    list_price_canceled(@lines, new_scope).units,
-    discount_given_up(@lines, new_scope).units,
-    sum_where(:orders, @lines, new_scope, line => line.unbuilt_list_price()).units,
-  )
-}
-
-// The unbuilt work that a change to this scope would cancel.
-fn Ledger.canceled_work(self, new_scope: [Bool]) -> Discounted {
-  require new_scope.size == @lines.size
-  claim result.discount == discount_given_up(@lines, new_scope)
-  claim result.list_price == list_price_canceled(@lines, new_scope)
-
-  var list_price: Money = 0, discount: Money = 0
-  for i, line in @lines {
-    if line.effect_of(new_scope[i]) is not :cancels { continue }
-    list_price += line.unbuilt_list_price()
-    discount += line.unbuilt_discount()
-  }
-
-  Discounted { list_price, discount }
-}
-
-// The list price of each task's unbuilt work, or 0 if a change to this scope wouldn't order it.
-fn Ledger.ordered_list_prices(self, new_scope: [Bool]) -> List<Money> {
-  require new_scope.size == @lines.size
-
-  List.filled_by(@lines.size, i => {
-    if @lines[i].effect_of(new_scope[i]) is :orders { @lines[i].unbuilt_list_price() } else { 0 }
-  })
-}
-
-// Each task's share of the discount that a change to this scope would carry over.
-fn Ledger.discount_shares(self, new_scope: [Bool]) -> List<Money> {
-  require new_scope.size == @lines.size
-  claim result.size == @lines.size and result.all(share => share >= 0)
-  claim result.sum().units == @allowed_discount(new_scope)
-  claim every i, share in result {
-    share
-      <= if @lines[i].effect_of(new_scope[i]) is :orders {
-        @lines[i].unbuilt_list_price()
-      } else {
-        0
-      }
-  }
-
-  weights = @ordered_list_prices(new_scope)
-  canceled = @canceled_work(new_scope)
-  split(carried_discount(@terms.discount_covers, @bid, canceled, weights.sum()), weights)
-}
-
-// What comes off each task's quote. Canceled work can only go back down to its old price.
+// What a change to this scope takes off each task's quote.
 fn Ledger.discounts(self, new_scope: [Bool]) -> List<Money> {
-  require new_scope.size == @lines.size
-  claim result.size == @lines.size and result.sum().units <= @allowed_discount(new_scope)
-  claim every i, line in @lines {
-    0
-      <= result[i]
-      <= if line.effect_of(new_scope[i]) is :orders { line.unbuilt_discount() } else { 0 }
-  }
-
-  claim result.sum().units == @allowed_discount(new_scope)
-    or (brings_back(@lines, new_scope) and every i, line in @lines {
-      if new_scope[i] and line.standing is :canceled { result[i] == line.unbuilt_discount() }
-    })
-
-  within_limits(@limited_shares(new_scope))
-}
-
-// Each task's share of the discount, with the most that can come off its quote.
-fn Ledger.limited_shares(self, new_scope: [Bool]) -> List<Share> {
-  require new_scope.size == @lines.size
-
-  amounts = @discount_shares(new_scope)
-  List.filled_by(@lines.size, i => Share {
-    amount: amounts[i],
-    limit: @lines[i].unbuilt_discount(),
-    is_returning: new_scope[i] and @lines[i].standing is :canceled,
-  })
+  task_discounts(@lines, new_scope, @terms.discount_covers, @bid)
 }
 
 // What a change of scope may do to one task. Built work stays as it was charged, and only work that
@@ -309,35 +208,6 @@ pub spec fn is_as_quoted(before: Line, after: Line) -> Bool {
   } else {
     after.unbuilt == before.unbuilt and after.reduced_fee == before.reduced_fee
   }
-}
-
-// How far below its quote a change priced the work that it brought into the project.
-spec fn discount_granted(before: [Line], after: [Line]) -> Money {
-  range_list(0, min(before.size, after.size)).sum(i => {
-    is_ordered = before[i].effect_of(after[i].is_in_scope()) is :orders
-    if is_ordered { before[i].quote() - after[i].standard_unbuilt } else { Money(0) }
-  })
-}
-
-// Whether a change gave no more discount than the agreement allows, and kept none of it from the
-// client without cause. The one cause is that canceled work came back, and is all at its old price.
-pub spec fn is_agreed_discount(before: Ledger, after: Ledger) -> Bool {
-  granted = discount_granted(before.lines, after.lines).units
-  allowed = before.allowed_discount(after.scope())
-  granted <= allowed
-    and (granted == allowed
-      or (brings_back(before.lines, after.scope()) and has_old_prices(before.lines, after.lines)))
-}
-
-// Whether each task that had been canceled has the standard price that it had before.
-spec fn has_old_prices(before: [Line], after: [Line]) -> Bool {
-  every i in 0..min(before.size, after.size) {
-    if before[i].standing is :canceled { after[i].standard_unbuilt == before[i].standard_unbuilt }
-  }
-}
-
-spec fn brings_back(lines: [Line], new_scope: [Bool]) -> Bool {
-  any i in 0..min(lines.size, new_scope.size) { new_scope[i] and lines[i].standing is :canceled }
 }
 
 // Whether the credit, the fees and the new work are the totals for a change to this scope.
@@ -371,7 +241,7 @@ pub fn Ledger.rescope(edit self, new_scope: [Bool]) -> Repricing {
   claim result.old_price == (old self).total() and result.new_price() == @total()
   claim result.itemizes(old @lines, new_scope, @terms.cancellation_fee_percent)
   claim result.discount == discount_granted(old @lines, @lines)
-    and is_agreed_discount(old self, self)
+    and is_agreed_discount(old @lines, @lines, @terms.discount_covers, @bid)
   claim result.concession == 0 and @total_conceded() <= (old self).total_conceded()
 
   // Which way the price moves.
@@ -548,7 +418,7 @@ pub fn Ledger.rescope_at(edit self, new_scope: [Bool], price: Money) -> Repricin
   claim result.old_price == (old self).total() and result.new_price() == price
   claim result.concession == (old self).quote(new_scope) - price
   claim every i, line in @lines { is_fair_change((old @lines)[i], line) }
-  claim is_agreed_discount(old self, self)
+  claim is_agreed_discount(old @lines, @lines, @terms.discount_covers, @bid)
   claim result.itemizes(old @lines, new_scope, @terms.cancellation_fee_percent)
   claim is_fair_concession(old self, self, result.concession)
   claim @total_conceded() <= (old self).total_conceded() + result.concession
@@ -588,47 +458,4 @@ fn Ledger.concede(edit self, cuts: [Money]) {
 
     @lines[i].concede(cut, @terms.cancellation_fee_percent)
   }
-}
-
-// Whether two ledgers are the same but for their concessions. Their minimum fees may differ too,
-// since new work and its discount don't depend on those.
-spec fn are_same_but_for_concessions(a: Ledger, b: Ledger) -> Bool {
-  a.terms == b.terms
-    and a.bid == b.bid
-    and a.lines.size == b.lines.size
-    and every i, line in a.lines {
-      other = b.lines[i]
-      line.list_price == other.list_price
-        and line.standing == other.standing
-        and line.percent_done == other.percent_done
-        and line.standard_built == other.standard_built
-        and line.standard_unbuilt == other.standard_unbuilt
-    }
-}
-
-// A concession is never carried over. Whatever was conceded before, a change has the same new work
-// and discount, and leaves the same standard prices. This is only here to be proved.
-pub fn change_ignores_concessions(
-  take a: Ledger,
-  take b: Ledger,
-  new_scope: [Bool],
-) -> ProofOnly<Bool> {
-  proved require are_same_but_for_concessions(a, b), new_scope.size == a.lines.size
-  claim result
-
-  proof discounts_ignore_concessions(a, b, new_scope)
-  proof quotes_ignore_concessions(a.lines, b.lines, new_scope)
-  (first, second) = (a.rescope(new_scope), b.rescope(new_scope))
-  prove first.discount == second.discount
-  prove every i, line in a.lines {
-    line.is_in_scope() == new_scope[i] and b.lines[i].is_in_scope() == new_scope[i]
-  }
-
-  prove every i, line in a.lines { line.standing == b.lines[i].standing }
-  prove every i, line in a.lines { line.standard_unbuilt == b.lines[i].standard_unbuilt }
-  proof_only(
-    first.new_work == second.new_work
-      and first.discount == second.discount
-      and are_same_but_for_concessions(a, b)
-  )
 }

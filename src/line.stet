@@ -81,6 +81,18 @@ pub fn Line.effect_of(self, will_be_in_scope: Bool) -> Effect {
   }
 }
 
+// Adds up a figure for each task on which a change to this scope has this effect.
+pub spec fn sum_where(
+  effect: Effect,
+  lines: [Line],
+  new_scope: [Bool],
+  figure: fn(Line) -> Money,
+) -> Money {
+  range_list(0, min(lines.size, new_scope.size)).sum(i => {
+    if lines[i].effect_of(new_scope[i]) == effect { figure(lines[i]) } else { Money(0) }
+  })
+}
+
 pub fn Line.is_wasted(self) -> Bool { @standing is :canceled and @percent_done > 0 }
 
 // The list price of the part that isn't built.

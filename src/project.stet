@@ -1,8 +1,8 @@
 // A fixed-price project, from its bid through each report, payment and change of scope. This is the
 // library's main module. A call that fails leaves the project as it was.
+import ./discount { is_agreed_discount }
 import ./ledger {
-  Ledger, Repricing, Terms, is_agreed_discount, is_as_quoted, is_fair_change, is_fair_concession,
-  list_price_of,
+  Ledger, Repricing, Terms, is_as_quoted, is_fair_change, is_fair_concession, list_price_of,
 }
 import ./line { is_fair_report }
 import ./money { Amount, Money, NonNegativeMoney, Percent, max_amount }
@@ -349,6 +349,7 @@ fn Project.check_agreed(self, change: Change, new_features: [Bool], new_scope: [
 pub fn Project.rescope(edit self, change: Change) -> Repricing {
   spec features = (old self).features_after(change)
   spec quote = (old @ledger).quote((old @plan).tasks_needed(features))
+  spec terms = old @ledger.terms
   spec old_lines = old @ledger.lines
   spec remaining = not_for(Set.of(change.drop), old @schedule.unpaid)
 
@@ -359,11 +360,13 @@ pub fn Project.rescope(edit self, change: Change) -> Repricing {
 
   // The tasks. Built work keeps its charge, and ordered work gets the agreed discount.
   claim every task, line in @ledger.lines { is_fair_change(old_lines[task], line) }
-  claim if succeeds { is_agreed_discount(old @ledger, @ledger) }
+  claim if succeeds {
+    is_agreed_discount(old_lines, @ledger.lines, terms.discount_covers, @ledger.bid)
+  }
 
   // The figures. They're the totals for the tasks, and lead from the old price to the new one.
   claim if succeeds {
-    result.itemizes(old_lines, @ledger.scope(), @ledger.terms.cancellation_fee_percent)
+    result.itemizes(old_lines, @ledger.scope(), terms.cancellation_fee_percent)
       and result.old_price == (old self).price()
       and result.new_price() == @price()
   }

@@ -1,5 +1,4 @@
-// Lemmas for the loop in `Ledger.rescope`, which extend its totals by one task, and for the rule
-// that a change ignores concessions.
+// Lemmas for the loop in `Ledger.rescope`, which extend its totals by one task.
 part of ledger
 
 proof fn sums_one_more(
@@ -42,24 +41,4 @@ proof fn grants_one_more(first: [Line], before: [Line], after: [Line], i: Int) {
   spec is_ordered = first[i].effect_of(after[i].is_in_scope()) is :orders
   claim discount_granted(first[..i + 1], after) - discount_granted(first[..i], before)
     == if is_ordered { first[i].quote() - after[i].standard_unbuilt } else { 0 }
-}
-
-proof fn discounts_ignore_concessions(a: Ledger, b: Ledger, new_scope: [Bool]) {
-  require are_same_but_for_concessions(a, b), new_scope.size == a.lines.size
-  claim a.discounts(new_scope) == b.discounts(new_scope)
-
-  prove a.canceled_work(new_scope) == b.canceled_work(new_scope)
-  prove a.ordered_list_prices(new_scope) == b.ordered_list_prices(new_scope)
-  prove a.discount_shares(new_scope) == b.discount_shares(new_scope)
-  prove a.limited_shares(new_scope) == b.limited_shares(new_scope)
-}
-
-proof fn quotes_ignore_concessions(a: [Line], b: [Line], new_scope: [Bool]) {
-  require a.size == new_scope.size, b.size == new_scope.size
-  require every i, line in a {
-    line.standing == b[i].standing and line.quote() == b[i].quote()
-  }
-
-  claim sum_where(:orders, a, new_scope, line => line.quote())
-    == sum_where(:orders, b, new_scope, line => line.quote())
 }
