@@ -1,5 +1,8 @@
 // How a concession is shared among a project's tasks.
-import ./money { Money, is_fair_share, split }
+import ./line { Effect, Line, is_cut }
+import ./money { Money, Percent, is_fair_share, split }
+
+part proofs/concession
 
 // What a concession comes off. Each is used up before the next.
 pub type Tier =
@@ -10,18 +13,51 @@ pub type Tier =
 // The most that can come off one task's charge.
 pub data Reducible { tier: Tier, amount: Money } where amount >= 0
 
+// Whether a change took this concession off its tasks, in the agreed order and proportions.
+pub spec fn is_fair_concession(
+  before: [Line],
+  after: [Line],
+  concession: Money,
+  fee_percent: Percent,
+) -> Bool {
+  are_fairly_cut(after, reducibles_in(before, after, fee_percent), concession, fee_percent)
+}
+
+// What a concession could take off a task in a change: its unbuilt price or its fee, as quoted.
+spec fn reducible(before: Line, after: Line, fee_percent: Percent) -> Reducible {
+  match before.effect_of(after.is_in_scope()) {
+    :orders => Reducible { tier: :ordered_work, amount: after.standard_unbuilt }
+    :cancels | :leaves_out => Reducible {
+      tier: :fees,
+      amount: before.cancellation_fee(fee_percent),
+    }
+    :keeps => Reducible { tier: :other_work, amount: before.unbuilt }
+  }
+}
+
+// Whether the lines now charge what was quoted for these tasks, less their cuts of the concession.
+spec fn are_fairly_cut(
+  lines: [Line],
+  tasks: [Reducible],
+  concession: Money,
+  fee_percent: Percent,
+) -> Bool {
+  lines.size == tasks.size and every i, task in tasks {
+    is_fair_cut(task.amount - lines[i].unearned(fee_percent), task, concession, tasks)
+  }
+}
+
+pub spec fn reducibles_in(before: [Line], after: [Line], fee_percent: Percent) -> [Reducible] {
+  range_list(0, min(before.size, after.size)).map(i => reducible(before[i], after[i], fee_percent))
+}
+
 spec fn tier_total(tier: Tier, tasks: [Reducible]) -> Money {
   tasks.sum(task => if task.tier == tier { task.amount } else { Money(0) })
 }
 
 // Whether a task gave up its proportion of what the earlier tiers left for its own, to within a
 // cent. So it gave up nothing unless they're used up, and everything if a later tier gave anything.
-pub spec fn is_fair_cut(
-  cut: Money,
-  task: Reducible,
-  concession: Money,
-  tasks: [Reducible],
-) -> Bool {
+spec fn is_fair_cut(cut: Money, task: Reducible, concession: Money, tasks: [Reducible]) -> Bool {
   opaque
   earlier = match task.tier {
     :ordered_work => Money(0)
@@ -36,8 +72,55 @@ pub spec fn is_fair_cut(
     }
 }
 
+table tier_of(effect: Effect) -> Tier {
+  :orders                 => :ordered_work
+  :cancels or :leaves_out => :fees
+  :keeps                  => :other_work
+}
+
+// Each task's tier in a change to this scope, which hasn't been made yet.
+pub fn tiers_of(lines: [Line], new_scope: [Bool]) -> List<Tier> {
+  require new_scope.size == lines.size
+
+  List.filled_by(lines.size, i => tier_of(lines[i].effect_of(new_scope[i])))
+}
+
+// What a concession can take off each task, once the change has been made at its quote.
+pub fn reducibles(lines: [Line], tiers: [Tier], fee_percent: Percent) -> List<Reducible> {
+  require tiers.size == lines.size
+
+  List.filled_by(lines.size, i => Reducible {
+    tier: tiers[i],
+    amount: lines[i].unearned(fee_percent),
+  })
+}
+
+// Takes each task's share of a concession off its charge.
+pub fn concede(edit lines: [Line], concession: Money, tasks: [Reducible], fee_percent: Percent) {
+  proved require tasks.size == lines.size
+  proved require every i, task in tasks { task.amount == lines[i].unearned(fee_percent) }
+  proved require 0 <= concession <= lines.sum(line => line.unearned(fee_percent))
+  claim are_fairly_cut(lines, tasks, concession, fee_percent)
+  claim lines.sum(line => line.charge(fee_percent))
+    == (old lines).sum(line => line.charge(fee_percent)) - concession
+  claim lines.sum(line => line.conceded(fee_percent))
+    == (old lines).sum(line => line.conceded(fee_percent)) + concession
+  claim every i, line in lines {
+    cut = tasks[i].amount - line.unearned(fee_percent)
+    cut >= 0 and is_cut((old lines)[i], line, cut, fee_percent)
+  }
+
+  cuts = concession_shares(concession, tasks)
+  for i, cut in cuts {
+    invariant every j in 0..i { is_cut((old lines)[j], lines[j], cuts[j], fee_percent) }
+    invariant every j in i..lines.size { identical(lines[j], (old lines)[j]) }
+
+    lines[i].concede(cut, fee_percent)
+  }
+}
+
 // Returns each task's share of the concession.
-pub fn concession_shares(concession: Money, tasks: [Reducible]) -> List<Money> {
+fn concession_shares(concession: Money, tasks: [Reducible]) -> List<Money> {
   proved require 0 <= concession <= tasks.sum(task => task.amount)
   claim result.size == tasks.size and result.sum() == concession
   claim every i, share in result { is_fair_cut(share, tasks[i], concession, tasks) }
@@ -49,22 +132,6 @@ pub fn concession_shares(concession: Money, tasks: [Reducible]) -> List<Money> {
   proof tiers_add_up(tasks)
   proof sums_add_up(first, second, third, shares)
   shares
-}
-
-proof fn tiers_add_up(tasks: [Reducible]) {
-  claim tasks.sum(task => task.amount)
-    == tier_total(:ordered_work, tasks) + tier_total(:fees, tasks) + tier_total(:other_work, tasks)
-
-  if tasks.size > 0 { tiers_add_up(tasks[..tasks.size - 1]) }
-}
-
-proof fn sums_add_up(a: [Money], b: [Money], c: [Money], sums: [Money]) {
-  require a.size == sums.size, b.size == sums.size, c.size == sums.size
-  require every i, sum in sums { sum == a[i] + b[i] + c[i] }
-  claim sums.sum() == a.sum() + b.sum() + c.sum()
-
-  last = sums.size - 1
-  if last >= 0 { sums_add_up(a[..last], b[..last], c[..last], sums[..last]) }
 }
 
 // Shares out as much of what's left of a concession as one tier can take.

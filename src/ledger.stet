@@ -1,10 +1,10 @@
 // The charges for all of a project's tasks, and how a change of scope alters them.
-import ./concession { Reducible, Tier, concession_shares, is_fair_cut }
+import ./concession { concede, is_fair_concession, reducibles, reducibles_in, tiers_of }
 import ./discount {
   DiscountScope, Discounted, discount_granted, discounts_go_by_standard_prices,
   have_same_standard_prices, is_agreed_discount, task_discounts,
 }
-import ./line { Effect, Line, is_cut, is_fair_report, sum_where }
+import ./line { Effect, Line, is_fair_report, sum_where }
 import ./money { Amount, Money, Percent, is_fair_share, split }
 import ./plan { Task }
 
@@ -345,12 +345,6 @@ fn rescope_line(
   }
 }
 
-table tier_of(effect: Effect) -> Tier {
-  :orders                 => :ordered_work
-  :cancels or :leaves_out => :fees
-  :keeps                  => :other_work
-}
-
 // What the project would cost after a change to this scope, if no price is agreed for it.
 pub fn Ledger.quote(self, new_scope: [Bool]) -> Money {
   require new_scope.size == @lines.size
@@ -375,41 +369,6 @@ pub fn Ledger.check_price(self, price: Money, new_scope: [Bool]) {
   if price < built or price > quote { fail PriceOutOfRange { built, quote } }
 }
 
-// What a concession could take off a task in a change: its unbuilt price or its fee, as quoted.
-spec fn reducible(before: Line, after: Line, fee_percent: Percent) -> Reducible {
-  match before.effect_of(after.is_in_scope()) {
-    :orders => Reducible { tier: :ordered_work, amount: after.standard_unbuilt }
-    :cancels | :leaves_out => Reducible {
-      tier: :fees,
-      amount: before.cancellation_fee(fee_percent),
-    }
-    :keeps => Reducible { tier: :other_work, amount: before.unbuilt }
-  }
-}
-
-// Whether the lines now charge what was quoted for these tasks, less their cuts of the concession.
-spec fn are_fairly_cut(
-  lines: [Line],
-  tasks: [Reducible],
-  concession: Money,
-  fee_percent: Percent,
-) -> Bool {
-  lines.size == tasks.size and every i, task in tasks {
-    is_fair_cut(task.amount - lines[i].unearned(fee_percent), task, concession, tasks)
-  }
-}
-
-spec fn reducibles_in(before: [Line], after: [Line], fee_percent: Percent) -> [Reducible] {
-  range_list(0, min(before.size, after.size)).map(i => reducible(before[i], after[i], fee_percent))
-}
-
-// Whether a change took this concession off its tasks, in the agreed order and proportions.
-pub spec fn is_fair_concession(before: Ledger, after: Ledger, concession: Money) -> Bool {
-  fee_percent = before.terms.cancellation_fee_percent
-  tasks = reducibles_in(before.lines, after.lines, fee_percent)
-  are_fairly_cut(after.lines, tasks, concession, fee_percent)
-}
-
 // Changes the scope as `rescope` does, and then concedes what the quote is above the agreed price.
 pub fn Ledger.rescope_at(edit self, new_scope: [Bool], price: Money) -> Repricing {
   require new_scope.size == @lines.size
@@ -420,42 +379,15 @@ pub fn Ledger.rescope_at(edit self, new_scope: [Bool], price: Money) -> Repricin
   claim every i, line in @lines { is_fair_change((old @lines)[i], line) }
   claim is_agreed_discount(old @lines, @lines, @terms.discount_covers, @bid)
   claim result.itemizes(old @lines, new_scope, @terms.cancellation_fee_percent)
-  claim is_fair_concession(old self, self, result.concession)
+  claim is_fair_concession(old @lines, @lines, result.concession, @terms.cancellation_fee_percent)
   claim @total_conceded() <= (old self).total_conceded() + result.concession
 
-  tiers = List.filled_by(@lines.size, i => tier_of(@lines[i].effect_of(new_scope[i])))
+  fee_percent = @terms.cancellation_fee_percent
+  tiers = tiers_of(@lines, new_scope)
   quoted = @rescope(new_scope)
   concession = quoted.new_price() - price
-  tasks = @reducibles(tiers)
-  @concede(concession_shares(concession, tasks))
-  prove are_fairly_cut(@lines, tasks, concession, @terms.cancellation_fee_percent)
-  prove reducibles_in(old @lines, @lines, @terms.cancellation_fee_percent) == tasks
+  tasks = reducibles(@lines, tiers, fee_percent)
+  concede(edit @lines, concession, tasks, fee_percent)
+  prove reducibles_in(old @lines, @lines, fee_percent) == tasks
   Repricing { ..quoted, concession }
-}
-
-// What a concession can take off each task.
-fn Ledger.reducibles(self, tiers: [Tier]) -> List<Reducible> {
-  require tiers.size == @lines.size
-
-  List.filled_by(@lines.size, i => Reducible {
-    tier: tiers[i],
-    amount: @lines[i].unearned(@terms.cancellation_fee_percent),
-  })
-}
-
-// Takes each task's cut of a concession off its charge.
-fn Ledger.concede(edit self, cuts: [Money]) {
-  spec fee_percent = (old @terms).cancellation_fee_percent
-  proved require cuts.size == @lines.size
-  proved require every i, cut in cuts { 0 <= cut <= @lines[i].unearned(fee_percent) }
-  claim @total() == (old self).total() - cuts.sum()
-  claim @total_conceded() == (old self).total_conceded() + cuts.sum()
-  claim every i, line in @lines { is_cut((old @lines)[i], line, cuts[i], fee_percent) }
-
-  for i, cut in cuts {
-    invariant every j in 0..i { is_cut((old @lines)[j], @lines[j], cuts[j], fee_percent) }
-    invariant every j in i..@lines.size { identical(@lines[j], (old @lines)[j]) }
-
-    @lines[i].concede(cut, @terms.cancellation_fee_percent)
-  }
 }

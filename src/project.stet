@@ -1,9 +1,8 @@
 // A fixed-price project, from its bid through each report, payment and change of scope. This is the
 // library's main module. A call that fails leaves the project as it was.
+import ./concession { is_fair_concession }
 import ./discount { is_agreed_discount }
-import ./ledger {
-  Ledger, Repricing, Terms, is_as_quoted, is_fair_change, is_fair_concession, list_price_of,
-}
+import ./ledger { Ledger, Repricing, Terms, is_as_quoted, is_fair_change, list_price_of }
 import ./line { is_fair_report }
 import ./money { Amount, Money, NonNegativeMoney, Percent, max_amount }
 import ./plan { Plan }
@@ -379,7 +378,10 @@ pub fn Project.rescope(edit self, change: Change) -> Repricing {
 
   claim if succeeds {
     if change.price is some(price) {
-      @price() == price and is_fair_concession(old @ledger, @ledger, result.concession)
+      @price() == price
+        and is_fair_concession(
+          old_lines, @ledger.lines, result.concession, terms.cancellation_fee_percent,
+        )
     } else {
       result.concession == 0
         and every task, line in @ledger.lines { is_as_quoted(old_lines[task], line) }
