@@ -81,6 +81,17 @@ pub fn Ledger.rescope(edit self, new_scope: [Bool]) -> Repricing {
     proof grants_one_more(old @lines, lines_so_far, @lines, i)
   }
 
+  // Going task by task keeps the proofs about these two totals quick.
+  prove every i, line in old @lines {
+    @lines[i].conceded(fee_percent) <= line.conceded(fee_percent)
+  }
+
+  prove every i, line in old @lines {
+    if not new_scope[i] {
+      @lines[i].charge(fee_percent).units == line.built.units + line.fee_cents(fee_percent)
+    }
+  }
+
   repricing
 }
 
