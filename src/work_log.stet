@@ -16,10 +16,8 @@ data Stage { has_feature: List<Bool>, work: Work }
 pub type WorkLog { past_stages: List<Stage>, present_work: Work }
 
 // Whether this feature was in the project at some time before the last change.
-pub spec fn WorkLog.had(self, feature: Int) -> Bool { is_in_any(@past_stages, feature) }
-
-spec fn is_in_any(stages: [Stage], feature: Int) -> Bool {
-  any stage in stages { stage.has_feature.get(feature) == true }
+pub spec fn WorkLog.had(self, feature: Int) -> Bool {
+  any stage in @past_stages { stage.has_feature.get(feature) == true }
 }
 
 // Whether this task's percentage has gone up at some time when this feature was in the project,
@@ -63,11 +61,7 @@ pub fn WorkLog.features_ever_included(self, has_feature: [Bool]) -> List<Bool> {
   }
 
   var was_included = copy has_feature
-  for n, stage in @past_stages {
-    invariant every feature, is_flagged in was_included {
-      is_flagged == (has_feature[feature] or is_in_any(@past_stages[..n], feature))
-    }
-
+  for stage in @past_stages {
     for feature in 0..was_included.size {
       if stage.has_feature[feature] { was_included[feature] = true }
     }

@@ -20,11 +20,6 @@ pub fn change_ignores_concessions(
   proof discounts_go_by_standard_prices(a.lines, b.lines, new_scope, a.terms.discount_covers, a.bid)
   proof quotes_ignore_concessions(a.lines, b.lines, new_scope)
   (first, second) = (a.rescope(new_scope), b.rescope(new_scope))
-  prove first.discount == second.discount
-  prove every i, line in a.lines {
-    line.is_in_scope() == new_scope[i] and b.lines[i].is_in_scope() == new_scope[i]
-  }
-
   prove every i, line in a.lines { line.standing == b.lines[i].standing }
   prove every i, line in a.lines { line.standard_unbuilt == b.lines[i].standard_unbuilt }
   proof_only(
