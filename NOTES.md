@@ -61,7 +61,6 @@ README.md gives the main rules of pricing, and these are the rest.
   canceled task below its old price goes to the other canceled tasks that come back with it, down to
   their own old prices, and any more is unused. So undoing an even swap restores the price, apart from
   fees, but the same work can cost more in one change than in two.
-- Under `all_work`, a swap never gets less discount than it would under `swaps`.
 - The limit on a fee is its own task's unbuilt price, even in a swap or beside other tasks' credits.
 - A fee that a concession reduced stays reduced. If its task is ordered again, only the fee that's
   still charged is waived.
@@ -83,8 +82,6 @@ README.md gives the main rules of pricing, and these are the rest.
 
 ### Labels
 
-- A feature that has gone is "abandoned" if a task that it needs, directly or not, is wasted now, and
-  that task's percentage went up while the feature was in the project. Otherwise it's "dropped". Any
-  rise counts, in any of its times in the project, and a repeated percentage doesn't.
-- Work is "reusable" if the project needs it, though all of the features that needed it when it was
-  begun have gone. The order of the changes doesn't matter.
+- For "abandoned", any rise in a task's percentage counts, in any of the feature's times in the project.
+  A repeated percentage doesn't.
+- Whether work is "reusable" doesn't depend on the order of the changes.

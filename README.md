@@ -1,13 +1,14 @@
 # rescope
 
-A library, with a small command, that reprices a freelancer's fixed bid as features are swapped,
-dropped or abandoned. It finds which groundwork is still needed, reusable or wasted, and returns the
-revised price, the new milestone payments and the amount due if the client stops now.
+rescope reprices a freelancer's fixed bid as features are swapped, dropped or abandoned. It finds which
+groundwork is still needed, reusable or wasted, and returns the revised price, the new milestone
+payments and the amount due if the client stops now. It's a library, with a small command that drives it.
 
 ## The command
 
 In [examples/website.json](examples/website.json), a website that lists at 10,000 was bid at 8,000,
-and is half built. The client wants to trade the shop for a booking page with the same list price.
+and is half built. The client wants to trade the shop for a booking page with the same list price. To
+quote that change, run these from the project's top folder:
 
     stet build
     tmp/main examples/website.json --drop shop --add booking
@@ -44,12 +45,27 @@ Payments
 If the client stops now, they owe 1,830.00.
 ```
 
+The labels say what became of each piece of work:
+
+- A task that the project still needs is `needed`. It's `reusable` instead if all of the features that
+  needed it when it was begun have gone.
+- A task that nothing needs now is `wasted` if it was begun, and otherwise `canceled`.
+- A feature that has gone is `abandoned` if it needs a wasted task, directly or not, whose percentage
+  went up while the feature was in the project. Otherwise it's `dropped`.
+
+### Options
+
 `--drop` and `--add` can be repeated, and together quote one change. `--price AMOUNT` gives it an
-agreed price, with or without those, so adding `--price 8000` above grants the even trade. The file is
-never written, so add the change to its history once it's agreed. `--json` prints the same figures as
-JSON, and with no file the command reads standard input. It exits with 1 if the project is refused, 2
-for a wrong option or a file that can't be read, and 3 if the output couldn't be written. A second
-`--price` or `--json` is a wrong option.
+agreed price, with or without those, so adding `--price 8000` above grants the even trade. `--json`
+prints the same figures as JSON. A second `--price` is a wrong option, but a second `--json` changes
+nothing. With no file, the command reads standard input.
+
+It exits with 1 if the project is refused, 2 for a wrong option or a file that can't be read, and 3 if
+the output couldn't be written.
+
+### The project's file
+
+The command never writes the file, so add a change to its history once it's agreed.
 
 | In the file | What it holds |
 |-|-|
@@ -71,8 +87,12 @@ dropped. Order extra work as new tasks in a new feature, and `add` that feature 
 
 ## How it prices
 
+### Tasks, fees and the discount
+
 - The fixed price is shared among the bid's tasks in proportion to their list prices. A task keeps
-  its price for as long as any feature needs it.
+  its price for as long as any feature needs it, directly or through other tasks, unless a change has an
+  agreed price.
+- A report of progress earns its share of what the task had left to earn.
 - When nothing needs a task, the client pays for the part that's built, and
   `cancellation_fee_percent` of the rest. Stopping is the same as dropping every feature.
 - The fee is the task's `minimum_fee` if that's more. With a minimum of 400 on checkout, the swap above
@@ -83,9 +103,12 @@ dropped. Order extra work as new tasks in a new feature, and `add` that feature 
   - `bid_only`: none.
   - `swaps`: the discount on the unbuilt work that the same change cancels. If the new work has a
     lower list price than that work, it gets that much less of it.
-  - `all_work`: the bid's rate.
+  - `all_work`: the bid's rate, or what `swaps` would allow if that's more.
 - If a canceled task is needed again, its fee is waived and its built part isn't charged again. The
   rest is priced as new work, but never below what it cost before.
+
+### Payments and milestones
+
 - Payments settle the earliest milestones first. What was paid above the price is due as a refund.
 - After a change, what's owed is spread over the remaining milestones in proportion. But if it's more
   than they add up to, each one that names a feature keeps its present amount, and the rest is spread
@@ -162,111 +185,44 @@ the milestones that are set aside, and those that `Closing` stands in for.
 
 ## What's proved, and what's tested
 
-These are proved of every call to the library that returns.
-
-**Requests**
+The rules under "How it prices", and those that [NOTES.md](NOTES.md) says must always hold, are proved
+of every call to the library that returns, apart from the details that are listed below as only tested.
+Where an amount is shared in proportion, the proof puts each share within a cent of its proportion.
+These are proved too:
 
 - A plan, a bid, a change, a report of progress, a payment or a refund is accepted exactly when it's
-  valid, and one that's refused changes nothing. That includes a change's price and milestones, and a
-  task's minimum fee.
-- A project starts with the agreement's features, price and milestones. It's always priced by the
-  agreement's terms and the plan's list prices and minimum fees.
-- A change drops and adds just the features that it names. A report alters just the task that it
-  names, and a payment or a refund alters no task.
-
-**Charges**
-
-- Each task of the bid gets its proportion of the fixed price, to within a cent. The price is always
-  the sum of one charge for each task.
-- A task is charged in full if a remaining feature needs it, directly or through other tasks.
-  Otherwise it's charged only for what's built, plus one fee, and nothing if it was never ordered.
-- That fee is the agreed percentage of the task's unbuilt price, or its minimum if that's more. But it's
-  never more than the unbuilt price. So the minimum isn't guaranteed: a discount, progress or a
-  concession can leave less than that unbuilt, or nothing.
-- A concession can also come off the fee itself. The fee then stays reduced until the task is ordered
-  again.
-- A report of progress earns its share of what the task had left to earn, rounded down.
+  valid. A change drops and adds just the features that it names, a report alters just its own task, and
+  a payment or a refund alters no task.
+- Each figure in a change's quote is the total for the tasks that it canceled or ordered. With the
+  concession, they lead from the old price to the new one. A change that only adds features never
+  lowers the price, except by a concession.
+- A change gives all of the discount that's allowed, unless it brings back canceled work, and all of
+  that work is already down to its old price.
 - At standard prices, a task that's 40% done has earned at most 40% of its price, and at least 40% of
   what it cost when work began, less up to 40 cents of rounding. The same goes for any percentage.
-- No call lowers a task's progress or what its built work has earned, and a change alters neither.
-- A task that stays in the project keeps its price, unless the change has an agreed price.
-- Each figure in a change's quote is the total for the tasks that it canceled or ordered. Together with
-  the concession, they lead from the old price to the new one.
-- A change that only drops features never raises the price. One that only adds features never lowers
-  it, except by a concession.
-- Stopping costs what's built plus each task's fee, which is what dropping every feature is quoted at.
-  That's never more than finishing, or less than what's built. The amount due on stopping is that cost,
-  less what's been paid and not refunded.
+- The statement lists each feature and task that was ever ordered, once, with each task's own figures.
+  It says which of them are in the project, and which tasks are wasted. A feature is only `abandoned` if
+  some wasted task's percentage went up while it was in the project.
 
-**Concessions**
+These are only tested:
 
-- An agreed price is the revised price, to the cent, and the concession is the quote less that price.
-- It comes off the work that the change orders, then fees, then other unbuilt work. Within each, a task
-  gives up its proportion, to within a cent.
-- No task is charged more than its standard price. `conceded` is the total of the differences, so it's
-  never negative. It starts at 0, and only a change with a price can raise it, by no more than its
-  concession.
-- Whatever was conceded before, a change has the same new work and discount, and quotes the work that
-  it orders at the same standard prices.
+- Tests check which share gets a spare cent, how a change's discount is divided among the tasks that it
+  orders, and how much less is given when canceled work can't take its share.
+- They check that when a change lowers the milestones, those stay in order, and none is left out or
+  repeated.
+- They check that over a whole history, `conceded` is the difference from the same history with no
+  prices. The proofs take one call at a time.
+- They check whether a task is `needed` or `reusable`, that an abandoned feature needs the wasted task,
+  and that every feature that should be `abandoned` is.
+- They check the reason that's given for each refusal, and the names and amounts in its message.
+- The proofs stop at the `Statement` and the `Repricing` that the library returns. So only tests cover
+  reading the file, replaying its history, the options, and printing as text or JSON.
 
-**The discount**
-
-These go by standard prices.
-
-- A task that a change orders for the first time costs no more than its list price.
-- `bid_only` allows a change no discount. `swaps` allows the discount on the unbuilt work that the
-  change cancels, and less in proportion if the new work lists for less. `all_work` allows the bid's
-  rate, or what `swaps` would allow if that's more.
-- A change never gives more discount than is allowed. It gives less only if it brings back canceled
-  work, and all of that work is already down to its old price.
-
-**Payments**
-
-- Payments received plus remaining milestones, less any refund, equal the revised price. There's
-  never both a refund and a milestone due.
-- A payment settles the earliest milestones first.
-- After a change with its own milestones, the project has just those, in order, less any of 0, and
-  none is set aside.
-- Any other change that leaves nothing owed sets aside every unpaid milestone, in order and at its
-  amount, unless it drops that milestone's feature. No payment, refund or report alters them, and the
-  next change takes them as the remaining milestones.
-- If a change leaves money owed, but no more than the remaining milestones add up to, each has its
-  proportion of it, to within a cent. One that's rounded to 0 is gone for good.
-- If more is owed, they all stay, in order. Those that name a feature keep their amounts, and each of
-  the others has its proportion of the rest, to within a cent. With no others, it's due at `Balance`.
-- Only a change's own milestones can raise what's due at a milestone that names a feature.
-- A milestone keeps its name and its feature, and none is ever due or set aside for a feature that has
-  gone.
-- While a feature remains, the statement shows those milestones. Otherwise it shows just `Closing`, for
-  the amount due on stopping, or no milestone if nothing is owed.
-
-**The statement**
-
-- It lists each feature and task that was ever ordered, once, with each task's own figures. It says
-  which of them are in the project, and which tasks are wasted.
-- A feature is never shown as abandoned unless some task that's wasted now had its percentage go up
-  while that feature was in the project.
-
-The proofs stop at the `Statement` and the `Repricing` that the library returns. These are only
-tested:
-
-- Which share gets a spare cent, how a change's discount is divided among the tasks that it orders,
-  and how much less is given when canceled work can't take its share.
-- That when what's owed is spread over all of the remaining milestones, they stay in order, and none is
-  left out or repeated.
-- That over a whole history, `conceded` is the difference from the same history with no prices. The
-  proofs take one call at a time.
-- Whether a task in the project is labeled needed or reusable.
-- That an abandoned feature needs the wasted task, and that every feature that has gone and lost
-  such work is labeled abandoned.
-- Which reason is given for a refusal, and the names and amounts in its message.
-- Reading the file, replaying its history, the options, and printing as text or JSON, which includes
-  the row `Due now`.
-
-Generated projects are compared with a slow model, on every figure and label of the statement and of
-each change. The printed rows of generated histories are added up, and a script runs a project of
-100,000 tasks, with up to 100,000 milestones and 400 changes.
-
-Indexes and sums are checked at run time, so it isn't proved that a call never panics. The bid's
+It isn't proved that a call never panics, since indexes and sums are checked at run time. The bid's
 price, the total of the list prices and the total of the payments can each be up to 10^15, which keeps
 sums exact, and more is refused.
+
+`stet prove --thorough` checks the proofs, and `stet test --thorough --scripts` runs the tests. Those in
+src/command/ compare the command's whole output with recorded statements. src/model.tests compares
+generated projects with a slow model, on every figure and label. test/large.py runs a project of 100,000
+tasks, with up to 100,000 milestones and 400 changes.
